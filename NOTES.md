@@ -1,0 +1,15 @@
+# Notes
+
+## Open questions about the spec
+- **Has a stream that never varies leveled off?** Its error is 0 at every level, but a stuck sampler, a coarse timer and a rare event that hasn't happened yet all look like that. We took the safer reading: it gets no error bar and meets no target, and the caller is told why.
+- **How few blocks are too few, and what is "stops growing"?** The spec gives no numbers. We chose 32 blocks and the test that README.md describes, by trying streams whose true error is known. So no run of under 512 samples gets an error bar.
+- **May the error bar be narrower than the usual one?** When neighbors alternate, the true error is smaller than that of independent samples. We never report less than the usual error, so such a stream gets a bar that's too wide, and at most as many effective samples as real ones.
+
+## Rules that must always hold
+1. Each level counts exactly its completed blocks.
+2. Memory grows only with the logarithm of the stream's length.
+3. A level with too few blocks is never used.
+4. I'm told that my target is met only after the error estimate has leveled off, and only if the error is within the target.
+5. The error bar is honest: it's about as wide as the real scatter of the mean, and never narrower than the usual one.
+6. A NaN or an infinity is refused, and leaves my run as it was.
+7. If my target isn't met, I'm never told that I need no more samples.
