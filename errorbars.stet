@@ -4,6 +4,9 @@
 pub module
 
 import ./ladder { Ladder, counts_are_exact }
+import ./plateau { min_blocks }
+
+pub type Level = plateau.Level
 
 // A NaN or an infinity would spoil every later answer, so it's refused.
 pub data NotFinite { value: F64 }
@@ -61,4 +64,28 @@ pub fn Run.block_counts(self) -> List<Size> {
 
   proof counts_are_exact(@ladder)
   @ladder.tallies.map(tally => tally.blocks)
+}
+
+// Returns the levels that have enough blocks to be used, from blocks of one sample upward. Plot
+// their errors to see the estimate grow and level off.
+pub fn Run.levels(self) -> List<Level> {
+  claim every k, level in result {
+    level.block_size == 1 << k and level.blocks == @count() / (1 << k) and level.blocks >= 32
+  }
+
+  // No level that has enough blocks is left out.
+  claim @count() / (1 << result.size) < 32
+
+  proof counts_are_exact(@ladder)
+  var levels = List<Level>()
+  for k, tally in @ladder.tallies {
+    if tally.blocks < min_blocks { break }
+    levels.push(Level {
+      block_size: 1 << k,
+      blocks: tally.blocks,
+      standard_error: tally.standard_error(),
+    })
+  }
+
+  levels
 }

@@ -1,3 +1,5 @@
+import ./streams { correlated }
+
 fn run_of(samples: [F64]) -> Run {
   var run = Run()
   run.add_all(samples)
@@ -28,3 +30,57 @@ test "a sample that isn't finite is refused, and so is its whole batch" {
 }
 
 expect "{NotFinite { value: F64.nan() }}" == "a sample has to be finite, and NaN isn't"
+
+test "a level is used from its 32nd block" {
+  (count, used) = each((0, 0), (31, 0), (32, 1), (63, 1), (64, 2), (1023, 5), (1024, 6))
+  expect run_of(correlated(1, count, 0.0)).levels().size == used
+}
+
+test "pairs that cancel leave no error at the next level" {
+  levels = run_of(List.filled_by(64, i => if i % 2 == 0 { 1.0 } else { -1.0 })).levels()
+  expect levels[0].standard_error.is_near((1.0 / 63.0).sqrt(), 1e-15)
+  expect levels[1] == Level { block_size: 2, blocks: 32, standard_error: 0.0 }
+}
+
+// The model keeps every sample, and works out each level directly from them.
+fn plain_mean(values: [F64]) -> F64 { values.sum() / F64(values.size) }
+
+fn plain_levels(samples: [F64]) -> List<Level> {
+  var levels = List<Level>(), block_size = 1
+  while samples.size >= 32 * block_size {
+    blocks = samples.size / block_size
+    means = List.filled_by(blocks, i => plain_mean(samples[i * block_size..(i + 1) * block_size]))
+    center = plain_mean(means)
+    variance = means.sum(mean => (mean - center) * (mean - center)) / F64(blocks - 1)
+    levels.push(Level { block_size, blocks, standard_error: (variance / F64(blocks)).sqrt() })
+    block_size *= 2
+  }
+
+  levels
+}
+
+fn expect_same_levels(actual: [Level], expected: [Level]) {
+  expect actual.size == expected.size
+  for k, level in expected {
+    expect actual[k].block_size == level.block_size and actual[k].blocks == level.blocks
+    expect actual[k].standard_error.is_near(level.standard_error, level.standard_error * 1e-10)
+  }
+}
+
+type Length = Int where 1 <= it <= 3000
+
+test "a run agrees with a model that keeps every sample" (seed: u32, count: Length, memory: u8) {
+  samples = correlated(seed, count, F64(memory) / 128.0 - 1.0)
+  run = run_of(samples)
+  expect run.mean() is some(mean) and mean.is_near(plain_mean(samples), 1e-12)
+  expect_same_levels(run.levels(), plain_levels(samples))
+}
+
+test "it makes no difference how samples are split into batches" (seed: u32, cut: u8) {
+  samples = correlated(seed, 300, 0.5)
+  var run = Run()
+  for sample in samples[..cut] { run.add(sample) }
+  run.add_all([])
+  run.add_all(samples[cut..])
+  expect run == run_of(samples)
+}
