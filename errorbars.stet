@@ -5,6 +5,7 @@ pub module
 
 import ./ladder { Ladder, counts_are_exact }
 import ./plateau { min_blocks }
+import ./scale { Scale }
 
 pub type Level = plateau.Level
 
@@ -16,12 +17,12 @@ NotFinite is Shown {
 }
 
 // A summary of a stream of samples. It doesn't keep the samples themselves.
-pub type Run { ladder: Ladder }
+pub type Run { ladder: Ladder, scale: Scale }
 
 pub fn Run.new() -> Run {
   claim result.count() == 0
 
-  Run { ladder: Ladder() }
+  Run { ladder: Ladder(), scale: Scale(0.0) }
 }
 
 // Adds the next sample. Their order matters, so add them as they were produced.
@@ -30,7 +31,9 @@ pub fn Run.add(edit self, sample: F64) fails NotFinite {
   claim if succeeds { @count() == (old self).count() + 1 } else { identical(self, old self) }
 
   if not sample.is_finite() { fail NotFinite { value: sample } }
-  @ladder.add(sample)
+  if @ladder.count == 0 { @scale = Scale(sample) }
+  if not @scale.covers(sample) { @ladder.halve(@scale.widen(sample)) }
+  @ladder.add(@scale.offset_of(sample))
 }
 
 // Adds the samples in order. If one is refused, none is added.
@@ -53,7 +56,7 @@ pub fn Run.count(self) -> Size { @ladder.count }
 pub fn Run.mean(self) -> F64? {
   claim (result is none) == (@count() == 0)
 
-  @ladder.tallies.first()?.mean
+  @ladder.tallies.first().map(tally => @scale.value_at(tally.mean))
 }
 
 // Returns the number of completed blocks of 1, 2, 4, ... samples, for every level that is kept.
@@ -83,7 +86,7 @@ pub fn Run.levels(self) -> List<Level> {
     levels.push(Level {
       block_size: 1 << k,
       blocks: tally.blocks,
-      standard_error: tally.standard_error(),
+      standard_error: @scale.distance(tally.standard_error()),
     })
   }
 

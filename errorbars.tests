@@ -84,3 +84,49 @@ test "it makes no difference how samples are split into batches" (seed: u32, cut
   run.add_all(samples[cut..])
   expect run == run_of(samples)
 }
+
+test "huge and tiny samples have the same errors as ordinary ones, to scale" {
+  exponent = each(-1000, -600, 600, 1020)
+  samples = [0.0, 0.0] + correlated(2, 600, 0.5)
+  run = run_of(samples.map(sample => sample.ldexp(exponent)))
+  expect run.mean() is some(mean) and mean.ldexp(-exponent).is_near(plain_mean(samples), 1e-12)
+  expect_same_levels(
+    run.levels(),
+    plain_levels(samples).map(level => {
+      Level { ..level, standard_error: level.standard_error.ldexp(exponent) }
+    }),
+  )
+}
+
+test "a small spread around a large value keeps its digits" {
+  // Floats near 1e15 are an eighth apart, so the samples are exact and their means wouldn't be.
+  spread = correlated(3, 2000, 0.5).map(sample => (sample * 8.0).round() / 8.0)
+  run = run_of(spread.map(sample => 1e15 + sample))
+  expect run.mean() == 1e15 + plain_mean(spread)
+  expect_same_levels(run.levels(), plain_levels(spread))
+}
+
+test "samples that keep growing agree with the model" {
+  samples = List.filled_by(700, i => (-1.1).powi(i))
+  expect_same_levels(run_of(samples).levels(), plain_levels(samples))
+}
+
+test "the largest floats don't overflow" {
+  largest = F64.max_value()
+  run = run_of(List.filled_by(64, i => if i < 32 { largest } else { -largest }))
+  expect run.mean() is some(mean) and mean.abs() < largest * 1e-15
+  expect run.levels()[1].standard_error.is_near(largest / 31.0.sqrt(), largest * 1e-15)
+}
+
+test "the mean of a constant is exactly that constant" {
+  constant = each(0.0, 0.1, 5e-324, -1e-310, F64.max_value(), F64.min_value())
+  run = run_of(List.filled(100, constant))
+  expect run.mean() == constant and run.levels().all(level => level.standard_error == 0.0)
+}
+
+test "any finite samples have a finite mean and finite errors" (values: [F64], stretch: u8) {
+  samples = values.filter(value => value.is_finite()).flat_map(value => List.filled(stretch, value))
+  run = run_of(samples)
+  expect run.mean().map(mean => mean.is_finite()) else samples.is_empty()
+  expect run.levels().all(level => level.standard_error.is_finite() and level.standard_error >= 0.0)
+}

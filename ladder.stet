@@ -55,6 +55,17 @@ pub fn Ladder.add(edit self, value: F64) {
   @tallies.push(Tally { blocks: 1, mean: block, latest: block })
 }
 
+// Makes it as if every value so far had been halved this many times.
+pub fn Ladder.halve(edit self, times: Size) {
+  claim @count == old @count
+
+  for edit tally in @tallies {
+    tally.mean = tally.mean.ldexp(-times)
+    tally.squares = tally.squares.ldexp(-2 * times)
+    tally.latest = tally.latest.ldexp(-times)
+  }
+}
+
 // Each level counts exactly its completed blocks, and only levels that have one are kept.
 pub proof fn counts_are_exact(ladder: Ladder) {
   claim every k, tally in ladder.tallies {
