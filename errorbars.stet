@@ -4,7 +4,9 @@
 pub module
 
 import ./ladder { Ladder, counts_are_exact }
-import ./plateau { min_blocks }
+import ./plateau {
+  inefficiency, min_blocks, min_samples, stops_growing_by, up_to_plateau, widest_error,
+}
 import ./scale { Scale }
 
 pub type Level = plateau.Level
@@ -14,6 +16,30 @@ pub data NotFinite { value: F64 }
 
 NotFinite is Shown {
   fn text(self) -> Text { "a sample has to be finite, and {@value} isn't" }
+}
+
+pub data Estimate {
+  mean: F64,
+  standard_error: F64,
+  effective_samples: F64,  // This many independent samples would give the same error.
+  block_size: Int,         // The size of the longest blocks that the error was taken from.
+}
+
+Estimate is Shown {
+  fn text(self) -> Text { "{@mean} ± {@standard_error}" }
+}
+
+// Why a run has no honest error bar yet.
+pub type NoEstimate = too_short | no_variation | still_growing
+
+NoEstimate is Shown {
+  fn text(self) -> Text {
+    match self {
+      :too_short => "it takes at least {min_samples} samples to see the error level off"
+      :no_variation => "the samples don't vary, so their error can't be estimated"
+      :still_growing => "the error estimate hasn't leveled off yet"
+    }
+  }
 }
 
 // A summary of a stream of samples. It doesn't keep the samples themselves.
@@ -91,4 +117,33 @@ pub fn Run.levels(self) -> List<Level> {
   }
 
   levels
+}
+
+// Returns the mean with its standard error, once the error has leveled off.
+pub fn Run.estimate(self) -> Estimate fails NoEstimate {
+  claim (fails :too_short) == (@count() < 512)
+  claim if succeeds { identical(some(result.mean), @mean()) }
+  claim if succeeds {
+    any end, level in @levels() {
+      level.block_size == result.block_size and stops_growing_by(@levels(), end)
+    }
+  }
+
+  // The error is that of a level with enough blocks, and is never narrower than the usual one.
+  claim if succeeds {
+    any level in @levels() { level.standard_error == result.standard_error }
+  }
+
+  claim if succeeds { result.standard_error >= @levels()[0].standard_error > 0.0 }
+
+  if @count() < min_samples { fail :too_short }
+  levels = @levels()
+  if not (levels[0].standard_error > 0.0) { fail :no_variation }
+  used = up_to_plateau(levels) else fail :still_growing
+  Estimate {
+    mean: @mean() else panic("a run with levels has a mean"),
+    standard_error: widest_error(used),
+    effective_samples: F64(@count()) / inefficiency(used),
+    block_size: used[used.size - 1].block_size,
+  }
 }

@@ -130,3 +130,64 @@ test "any finite samples have a finite mean and finite errors" (values: [F64], s
   expect run.mean().map(mean => mean.is_finite()) else samples.is_empty()
   expect run.levels().all(level => level.standard_error.is_finite() and level.standard_error >= 0.0)
 }
+
+test "a run needs 512 samples for an estimate" {
+  samples = correlated(4, 512, 0.0)
+  expect Run().estimate() fails :too_short
+  expect run_of(samples[..511]).estimate() fails :too_short
+  expect run_of(samples).estimate() succeeds
+}
+
+test "the estimate is near the true error" {
+  memory = each(0.0, 0.5, 0.9)
+  samples = correlated(5, 100_000, memory)
+  effective_samples = 100_000.0 * (1.0 - memory) / (1.0 + memory)
+  estimate = run_of(samples).estimate()
+  expect estimate.mean.is_near(plain_mean(samples), 1e-12)
+  expect (estimate.standard_error * effective_samples.sqrt()).is_near(1.0, 0.1)
+  expect (estimate.effective_samples / effective_samples).is_near(1.0, 0.2)
+}
+
+test "repeating each sample adds no effective samples" {
+  estimate = run_of(correlated(6, 4096, 0.0).flat_map(x => List.filled(8, x))).estimate()
+  expect estimate.effective_samples.is_near(4096.0, 600.0) and estimate.block_size == 64
+}
+
+test "a run that's short for its correlation has no estimate" (seed: u32) {
+  expect run_of(correlated(seed, 2000, 0.99)).estimate() fails :still_growing
+}
+
+test "a trend, a jump and a random walk never level off" {
+  count = each(512, 1023, 20_000)
+  noise = correlated(7, count, 0.0)
+  trend = List.filled_by(count, i => noise[i] + F64(i) / 100.0)
+  jump = List.filled_by(count, i => noise[i] + if i < count / 2 { 0.0 } else { 3.0 })
+  var walk = copy noise
+  for i in 1..count { walk[i] += walk[i - 1] }
+  for samples in [trend, jump, walk] { expect run_of(samples).estimate() fails :still_growing }
+}
+
+test "samples that never vary have no estimate" {
+  expect run_of(List.filled(5000, each(0.0, 0.1))).estimate() fails :no_variation
+}
+
+test "samples that alternate get the usual error, and not zero" {
+  run = run_of(List.filled_by(1001, i => F64(i % 2)))
+  expect run.estimate().standard_error == run.levels()[0].standard_error
+  expect run.estimate().effective_samples == 1001.0
+}
+
+test "an outlier widens the error before it completes a block" {
+  estimate = run_of(correlated(8, 1024, 0.0) + [1e6]).estimate()
+  expect estimate.standard_error.is_near(1e6 / 1025.0, 1.0)
+}
+
+test "estimates and refusals can be shown" {
+  estimate = Estimate { mean: 2.5, standard_error: 0.25, effective_samples: 9.0, block_size: 4 }
+  expect "{estimate}" == "2.5 ± 0.25"
+  expect NoEstimate.all.map(reason => "{reason}") == [
+    "it takes at least 512 samples to see the error level off",
+    "the samples don't vary, so their error can't be estimated",
+    "the error estimate hasn't leveled off yet",
+  ]
+}

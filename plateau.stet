@@ -6,3 +6,86 @@ pub const min_blocks = 32
 
 // The standard error that the mean would have if blocks of this size were independent.
 pub data Level { block_size: Int, blocks: Size, standard_error: F64 } where blocks >= min_blocks
+
+// A plateau is a level and the two above it.
+const plateau_width = 3
+
+// In a shorter run, blocks are too short for a slow drift to show through fast noise.
+pub const min_samples = 16 * min_blocks
+
+// How many standard deviations of chance growth a plateau may have.
+const allowed_deviations = 2.5
+
+// Returns the fraction by which chance alone could put the later level's error above the base's.
+// The later level is made of the base's blocks, so the noise that they share cancels.
+fn chance_growth(base: Level, later: Level) -> F64 {
+  allowed_deviations * (0.5 / F64(later.blocks - 1) - 0.5 / F64(base.blocks - 1)).sqrt()
+}
+
+fn is_level_with(base: Level, later: Level) -> Bool {
+  claim if result { is_at_most_a_third_above(base, later) }
+
+  later.standard_error <= base.standard_error
+    or later.standard_error / base.standard_error <= 1.0 + chance_growth(base, later)
+}
+
+pub fn widest_error(levels: [Level]) -> F64 {
+  claim result >= 0.0 and every level in levels { not (level.standard_error > result) }
+  claim result == 0.0 or any level in levels { level.standard_error == result }
+
+  var widest = 0.0
+  for level in levels {
+    if level.standard_error > widest { widest = level.standard_error }
+  }
+
+  widest
+}
+
+// Returns how many samples are worth one independent sample, if the true error is the widest here.
+pub fn inefficiency(levels: [Level]) -> F64 {
+  require not levels.is_empty()
+
+  ratio = widest_error(levels) / levels[0].standard_error
+  ratio * ratio
+}
+
+// With few blocks, real growth can pass for chance. So the last level's blocks also have to outlast
+// the correlation seen so far. If that fades exponentially, they then miss at most about 6% of the
+// error.
+fn outlasts_correlation(levels: [Level]) -> Bool {
+  require not levels.is_empty()
+
+  F64(levels[levels.size - 1].block_size) >= 8.0 * (inefficiency(levels) - 1.0)
+}
+
+// Every later level is compared, since a slower correlation can start the growth again.
+fn starts_plateau(levels: [Level], start: Size) -> Bool {
+  start + plateau_width <= levels.size
+    and levels[start + 1..].all(later => is_level_with(levels[start], later))
+    and outlasts_correlation(levels[..start + plateau_width])
+}
+
+// Returns the levels up to the end of the first plateau, or none if there isn't one.
+pub fn up_to_plateau(levels: [Level]) -> [Level]? {
+  claim (result is none) == every start in 0..levels.size { not starts_plateau(levels, start) }
+  claim if result is some(used) {
+    stops_growing_by(levels, used.size - 1) and identical(used, levels[..used.size])
+  }
+
+  for start in 0..levels.size {
+    if starts_plateau(levels, start) { return levels[..start + plateau_width] }
+  }
+
+  none
+}
+
+// What a user may take "leveled off" to mean, whatever the test above allows for chance: no level
+// has an error more than a third above that of the level two below `end`, from that one onward.
+pub spec fn stops_growing_by(levels: [Level], end: Int) -> Bool {
+  2 <= end < levels.size
+    and every k in end - 1..levels.size { is_at_most_a_third_above(levels[end - 2], levels[k]) }
+}
+
+spec fn is_at_most_a_third_above(base: Level, later: Level) -> Bool {
+  later.standard_error <= base.standard_error or later.standard_error / base.standard_error <= 1.33
+}

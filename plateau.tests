@@ -1,0 +1,37 @@
+// Returns the error at the plateau of levels with these errors, of which the last has 32 blocks.
+fn plateau_error(errors: [F64]) -> F64? {
+  levels = List.filled_by(errors.size, k => {
+    Level { block_size: 1 << k, blocks: 32 << (errors.size - 1 - k), standard_error: errors[k] }
+  })
+
+  up_to_plateau(levels).map(used => widest_error(used))
+}
+
+test "a plateau takes three levels" {
+  expect plateau_error([]) is none and plateau_error([1.0, 1.0]) is none
+  expect plateau_error([1.0, 1.0, 1.0]) == 1.0
+  expect plateau_error([1.0, 1.0, 1.0, 1.0, 1.0, 1.0, 1.5, 1.5]) is none
+  expect plateau_error([1.0, 1.0, 1.0, 1.0, 1.0, 1.5, 1.5, 1.5]) == 1.5
+}
+
+test "growth that resumes cancels an earlier plateau" {
+  expect plateau_error([1.0, 1.0, 1.0, 1.0, 1.0, 1.0, 1.4]) is none
+}
+
+test "a level may be above the plateau by as much as chance explains" {
+  // From 128 blocks to 32, that's 27.6%.
+  expect plateau_error([1.0, 1.0, 1.0, 1.0, 1.27]) == 1.0
+  expect plateau_error([1.0, 1.0, 1.0, 1.0, 1.31]) is none
+  expect plateau_error([1.0, 1.1, 1.1, 1.1, 1.1 * 1.27]) == 1.1
+}
+
+test "the error is the widest up to the plateau's end" {
+  expect plateau_error([1.0, 1.05, 1.02, 1.1, 1.1]) == 1.05
+  expect plateau_error([1.0, 0.5, 0.25, 0.0, 0.0]) == 1.0
+}
+
+test "flat levels don't count until their blocks outlast the correlation" {
+  // Four samples are worth one here, so blocks have to be at least 24 long.
+  expect plateau_error([1.0, 1.4, 2.0, 2.0, 2.0]) is none
+  expect plateau_error([1.0, 1.4, 2.0, 2.0, 2.0, 2.0]) == 2.0
+}
