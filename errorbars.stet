@@ -3,13 +3,19 @@
 
 pub module
 
+// A panic would cost the caller a long run.
+must only panic explicitly
+
 import ./ladder { Ladder, counts_are_exact }
 import ./plateau {
   inefficiency, min_blocks, min_samples, stops_growing_by, up_to_plateau, widest_error,
 }
 import ./scale { Scale }
+import ./target { more_samples }
 
 pub type Level = plateau.Level
+pub type Target = target.Target
+pub type Tolerance = target.Tolerance
 
 // A NaN or an infinity would spoil every later answer, so it's refused.
 pub data NotFinite { value: F64 }
@@ -41,6 +47,14 @@ NoEstimate is Shown {
     }
   }
 }
+
+// How far a run is from a target.
+pub type Forecast =
+  | met(Estimate)
+  | needs(Int)  // The error has leveled off, and about this many more samples will meet the target.
+  | unsettled(Int)  // It hasn't leveled off. Add this many, which may not be enough, and ask again.
+  | no_variation  // The samples are all the same, so there's nothing to forecast from.
+  | out_of_reach  // As things stand, it would take more samples than an Int can count.
 
 // A summary of a stream of samples. It doesn't keep the samples themselves.
 pub type Run { ladder: Ladder, scale: Scale }
@@ -145,5 +159,51 @@ pub fn Run.estimate(self) -> Estimate fails NoEstimate {
     standard_error: widest_error(used),
     effective_samples: F64(@count()) / inefficiency(used),
     block_size: used[used.size - 1].block_size,
+  }
+}
+
+// Says whether the run is long enough for the target, and if not, how many more samples it needs.
+pub fn Run.forecast(self, goal: Target) -> Forecast {
+  claim if @estimate() returns leveled {
+    (result is :met(_)) == is_within(leveled, goal) and result is not :unsettled(_)
+  } else {
+    result is not :met(_) and result is not :needs(_)
+  }
+
+  claim if result is :met(reported) { identical(reported, @estimate()) }
+  claim if result is :needs(samples) | :unsettled(samples) { samples >= 1 }
+
+  estimate = @estimate() catch reason { return @forecast_without_estimate(goal, reason) }
+  allowed = goal.allowed_error(estimate.mean)
+  if estimate.standard_error <= allowed { return :met(estimate) }
+  more = more_samples(@count(), estimate.standard_error, allowed, fewest: 1)
+  :needs(more else return :out_of_reach)
+}
+
+fn Run.forecast_without_estimate(self, goal: Target, reason: NoEstimate) -> Forecast {
+  match reason {
+    :too_short => :unsettled(min_samples - @count())
+    :no_variation => :no_variation
+    :still_growing => {
+      // The true error is probably wider than any so far, and it takes twice the samples to be sure
+      // of another level.
+      allowed = goal.allowed_error(@mean() else panic("a run with levels has a mean"))
+      more = more_samples(@count(), widest_error(@levels()), allowed, fewest: @count())
+      :unsettled(more else return :out_of_reach)
+    }
+  }
+}
+
+// Returns true if the error has leveled off and is within the target.
+pub fn Run.meets(self, goal: Target) -> Bool {
+  claim result == (@estimate() returns leveled and is_within(leveled, goal))
+
+  @forecast(goal) is :met(_)
+}
+
+spec fn is_within(estimate: Estimate, goal: Target) -> Bool {
+  match goal {
+    :absolute(error) => estimate.standard_error <= error
+    :relative(fraction) => estimate.standard_error <= fraction * estimate.mean.abs()
   }
 }

@@ -191,3 +191,51 @@ test "estimates and refusals can be shown" {
     "the error estimate hasn't leveled off yet",
   ]
 }
+
+test "a target is met by an error that equals it, and missed by one just above" {
+  run = run_of(correlated(9, 5000, 0.5))
+  estimate = run.estimate()
+  expect run.forecast(:absolute(estimate.standard_error)) == :met(estimate)
+  expect run.forecast(:absolute(estimate.standard_error.nextafter(0.0))) == :needs(1)
+}
+
+test "half the error takes four times the samples" {
+  run = run_of(correlated(9, 5000, 0.5))
+  expect run.forecast(:absolute(run.estimate().standard_error / 2.0)) == :needs(15_000)
+}
+
+test "a relative target is a fraction of the mean's size" {
+  center = each(100.0, -100.0)
+  run = run_of(correlated(10, 10_000, 0.0).map(sample => center + sample))
+  expect run.meets(:relative(1.2e-4)) and not run.meets(:relative(0.8e-4))
+}
+
+test "no target is met before the error levels off, however loose" {
+  loose: Target = each(Target.absolute(F64.max_value()), Target.relative(1e9))
+  expect Run().forecast(loose) == :unsettled(512)
+  expect run_of(correlated(11, 511, 0.0)).forecast(loose) == :unsettled(1)
+  expect run_of(correlated(11, 2000, 0.99)).forecast(loose) == :unsettled(2000)
+  expect run_of(List.filled(2000, 3.0)).forecast(loose) == :no_variation
+}
+
+test "an unsettled run asks for what its widest error so far would need" {
+  run = run_of(correlated(11, 2000, 0.99))
+  expect run.forecast(:absolute(run.levels()[5].standard_error / 4.0)) == :unsettled(30_000)
+}
+
+test "a hopeless target is out of reach" {
+  expect run_of(correlated(11, 2000, each(0.0, 0.99))).forecast(:absolute(1e-300)) == :out_of_reach
+  expect run_of([1.0, -1.0] + List.filled(1022, 0.0)).forecast(:relative(0.1)) == :out_of_reach
+}
+
+test "the forecast is near the number that it really takes" {
+  // An error of 0.01 takes 10,000 independent samples, which is 90,000 of these.
+  samples = correlated(12, 130_000, 0.8)
+  var run = run_of(samples[..20_000])
+  expect run.forecast(:absolute(0.01)) is :needs(more) and 55_000 < more < 85_000
+  for batch in samples[20_000..].chunks(1000) {
+    if not run.meets(:absolute(0.01)) { run.add_all(batch) }
+  }
+
+  expect 80_000 < run.count() < 100_000
+}
