@@ -13,3 +13,10 @@
 5. The error bar is honest: it's about as wide as the real scatter of the mean, and never narrower than the usual one.
 6. A NaN or an infinity is refused, and leaves my run as it was.
 7. If my target isn't met, I'm never told that I need no more samples.
+
+## Other rules that a user would notice
+- The mean includes every sample, while a level's error comes from its completed blocks alone.
+- A run that has leveled off can go back to `:still_growing`, and a met target can become unmet, as more samples arrive.
+- A run of under 512 samples is `:too_short` even if it doesn't vary, and its forecast asks for the rest of the 512.
+- While the error is still growing, the forecast asks to double the run, or for what the widest error so far would need, if that's more.
+- Any finite sample is accepted. An error that's too small for a float, or under about 1e-160 of the largest sample, reads as 0.

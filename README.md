@@ -1,2 +1,78 @@
 # errorbars
 Gives an honest standard error for the mean of a correlated stream, and says when a run is long enough.
+
+Successive results from a simulation or a benchmark resemble each other, so the usual error bar is far too narrow. This package averages them in pairs, then in pairs of pairs, and looks for the level where the error estimate stops growing. It keeps four numbers for each level, and none of your stream.
+
+## Using it
+Add it to your project with `stet add DIR local/errorbars`, where DIR is this folder.
+
+```stet
+import local/errorbars { Run }
+import random
+
+fn main() {
+  var rng = random.new(1), x = 0.0, run = Run()
+
+  // Some streams never level off, so always set a budget.
+  while run.count() < 10_000_000 and not run.meets(:absolute(0.02)) {
+    for _ in 0..1000 {
+      x = 0.9 * x + rng.normal()  // Your simulation's next result goes here.
+      run.add(x)
+    }
+  }
+
+  estimate = run.estimate()  // This fails if the error hasn't leveled off.
+  Console.print("{estimate}, from {estimate.effective_samples.round()} effective samples")
+  if run.forecast(:absolute(0.01)) is :needs(more) {
+    Console.print("an error of 0.01 would take about {more} more")
+  }
+}
+```
+
+demo/main.stet lets the forecast steer a Metropolis sampler, and draws the error at each level. Build it with `stet build demo/main.stet -o tmp/demo`.
+
+| Call | What it does |
+|-|-|
+| `add(sample)`, `add_all(samples)` | Adds samples, in the order they were produced. A NaN or an infinity fails with `NotFinite`, and nothing is added. |
+| `count()`, `mean()` | Give the number of samples and their mean, which is none for an empty run. |
+| `estimate()` | Gives the `mean`, `standard_error`, `effective_samples` and the `block_size` it took. It fails with `:too_short`, `:no_variation` or `:still_growing`. |
+| `meets(target)` | Says whether the error has leveled off and is within the target. |
+| `forecast(target)` | Says how many more samples the target needs, as below. |
+| `levels()` | Gives the `block_size`, `blocks` and `standard_error` of each level that has at least 32 blocks. |
+| `block_counts()` | Gives the number of completed blocks at every level. |
+
+A target is `:absolute(error)`, or `:relative(fraction)` of the mean's size. It limits one standard error, so for a 95% interval of ±w, ask for w / 1.96. The number has to be positive and finite, or the program panics, so check one from outside with `Tolerance.of(number)`.
+
+| Forecast | Meaning |
+|-|-|
+| `:met(estimate)` | The run is long enough. |
+| `:needs(more)` | The error has leveled off, and about this many more samples will meet the target. |
+| `:unsettled(more)` | It hasn't leveled off. Add this many, which may not be enough, and ask again. |
+| `:no_variation` | The samples are all the same, so there's nothing to forecast from. |
+| `:out_of_reach` | As things stand, it would take more samples than an Int can count, as a relative target does when the mean is 0. |
+
+Adding a sample takes about 10 ns. The other calls look at every level, so ask between batches.
+
+## When the error has leveled off
+Only levels with at least 32 blocks are used, and a run needs at least 512 samples. The plateau is the first three levels in a row for which both of these hold:
+- No later level's error, however far up, is above the first one's by more than chance explains (2.5 standard deviations).
+- The third one's blocks are at least 8 × (g − 1) samples long, where g samples are worth one independent sample.
+
+The standard error is the widest of any level up to the plateau's end. Expect to need some 300 to 500 effective samples.
+
+No method can see a drift that's slower than the run, or an event that hasn't happened yet. A weak, slow drift under loud noise can also pass for a plateau in a short run, and then the bar is too narrow. If you know how slow your system can be, run well past that before you trust `meets`. Leave out warm-up samples, since they count toward the mean.
+
+## What's proved
+- Each level counts exactly its completed blocks: after n samples, level k has n / 2^k, rounded down.
+- Only levels that have a block are kept, so there's one for each binary digit of n.
+- `levels()` has exactly the levels with 32 blocks or more, and an estimate's error is that of one of them. It's above 0, and at least the first level's, which is the usual error.
+- There's an estimate only after 512 samples, and only if the error has leveled off, in this sense: some level has at least two usable levels above it, and none of those above it has an error more than a third larger.
+- A target is met exactly when there's an estimate and its error is within the target.
+- A forecast that asks for more samples asks for at least one.
+- A sample is refused exactly when it isn't finite, and a refusal leaves the run as it was.
+
+## What's only tested
+- The values of the mean and of each level's error, against a model that keeps every sample, including huge, tiny and nearly equal ones.
+- That a plateau is found when there is one, the two exact conditions above, the number of effective samples, and the size of a forecast.
+- That the bars are honest. test/coverage.stet tries 1,000 runs of each of five streams whose true error is known. In long runs, over 99% got an estimate, and the true mean was within 1.96 errors in 94% to 95% of those. The usual bar managed as little as 37%. Stopping at the earliest chance gave 92% to 95%, and 89% for a slow signal under loud noise.
+- A run of 200 million samples (test/long_run.stet).
