@@ -59,6 +59,11 @@ pub type Forecast =
 // A summary of a stream of samples. It doesn't keep the samples themselves.
 pub type Run { ladder: Ladder, scale: Scale }
 
+// A run holds nothing but its ladder and its scale, so only the number of levels makes it grow.
+pub proof fn Run.holds_only_its_summary(self) {
+  claim identical(self, Run { ladder: @ladder, scale: @scale })
+}
+
 pub fn Run.new() -> Run {
   claim result.count() == 0
 

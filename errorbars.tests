@@ -1,3 +1,4 @@
+import sim
 import ./streams { correlated }
 
 fn run_of(samples: [F64]) -> Run {
@@ -30,6 +31,40 @@ test "a sample that isn't finite is refused, and so is its whole batch" {
 }
 
 expect "{NotFinite { value: F64.nan() }}" == "a sample has to be finite, and NaN isn't"
+
+// These streams keep the unit, keep widening it, and never vary.
+fn stream_of_each_kind(count: Size) -> List<F64> {
+  match each(0, 1, 2) {
+    0 => correlated(13, count, 0.9)
+    1 => List.filled_by(count, i => 1.0.ldexp(2000 * i / count - 1000))
+    else => List.filled(count, 0.1)
+  }
+}
+
+test "a whole run takes a few bytes for each binary digit of its length" {
+  digits = each(1, 5, 10, 17)
+  samples = stream_of_each_kind((1 << digits) - 1)
+  var run = Run()
+
+  // A level is 32 bytes. A list that doubles asks for under four times its final size in all.
+  expect sim.bytes_allocated(() => run.add_all(samples)) <= 4 * 32 * digits
+  expect run.block_counts().size == digits
+}
+
+test "a run takes no more memory until its length has doubled" {
+  samples = stream_of_each_kind((1 << 16) - 1)
+  var run = run_of(samples[..1 << 15])
+  allocated = sim.bytes_allocated(() => {
+    for sample in samples[1 << 15..3 << 14] {
+      run.add(sample)
+      run.add(F64.nan()) catch _ {}  // An `expect` would allocate.
+    }
+
+    for batch in samples[3 << 14..].chunks(100) { run.add_all(batch) }
+  })
+
+  expect allocated == 0 and run.count() == samples.size
+}
 
 test "a level is used from its 32nd block" {
   (count, used) = each((0, 0), (31, 0), (32, 1), (63, 1), (64, 2), (1023, 5), (1024, 6))

@@ -82,6 +82,19 @@ pub proof fn counts_are_exact(ladder: Ladder) {
   }
 }
 
+// A ladder holds nothing but its count, and four numbers for each level.
+pub proof fn holds_four_numbers_a_level(ladder: Ladder) {
+  claim identical(ladder, Ladder { count: ladder.count, tallies: ladder.tallies })
+  claim every tally in ladder.tallies {
+    identical(tally, Tally {
+      blocks: tally.blocks,
+      mean: tally.mean,
+      squares: tally.squares,
+      latest: tally.latest,
+    })
+  }
+}
+
 proof fn count_is_exact(ladder: Ladder, k: Int) {
   require 0 <= k < ladder.tallies.size
 

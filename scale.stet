@@ -31,3 +31,12 @@ pub fn Scale.offset_of(self, sample: F64) -> F64 {
 pub fn Scale.value_at(self, offset: F64) -> F64 { @distance(@origin * @inverse_unit + offset) }
 
 pub fn Scale.distance(self, units: F64) -> F64 { units.ldexp(@exponent) }
+
+// A scale holds nothing but three numbers.
+pub proof fn holds_three_numbers(scale: Scale) {
+  claim identical(scale, Scale {
+    origin: scale.origin,
+    exponent: scale.exponent,
+    inverse_unit: scale.inverse_unit,
+  })
+}
