@@ -8,7 +8,8 @@ must only panic explicitly
 
 import ./ladder { Ladder, counts_are_exact }
 import ./plateau {
-  inefficiency, min_blocks, min_samples, stops_growing_by, up_to_plateau, widest_error,
+  first_plateau_ends_at, inefficiency, min_blocks, min_samples, no_level_is_much_wider,
+  plateau_ends_at, stops_growing_by, up_to_plateau, widest_error,
 }
 import ./scale { Scale }
 import ./target { more_samples }
@@ -141,11 +142,30 @@ pub fn Run.levels(self) -> List<Level> {
 // Returns the mean with its standard error, once the error has leveled off.
 pub fn Run.estimate(self) -> Estimate fails NoEstimate {
   claim (fails :too_short) == (@count() < 512)
+  claim (fails :no_variation) == (@count() >= 512 and not (@levels()[0].standard_error > 0.0))
+  claim if fails :still_growing {
+    every end in 0..@levels().size { not plateau_ends_at(@levels(), end) }
+  }
+
   claim if succeeds { identical(some(result.mean), @mean()) }
   claim if succeeds {
     any end, level in @levels() {
       level.block_size == result.block_size and stops_growing_by(@levels(), end)
     }
+  }
+
+  // The error is the widest up to the end of the first plateau.
+  claim if succeeds {
+    any end, level in @levels() {
+      level.block_size == result.block_size
+        and first_plateau_ends_at(@levels(), end)
+        and result.standard_error == widest_error(@levels()[..end + 1])
+    }
+  }
+
+  // The bar is never much narrower than any level shows that it should be.
+  claim if succeeds {
+    every level in @levels() { not (level.standard_error / result.standard_error > 1.33) }
   }
 
   // The error is that of a level with enough blocks, and is never narrower than the usual one.
@@ -159,6 +179,7 @@ pub fn Run.estimate(self) -> Estimate fails NoEstimate {
   levels = @levels()
   if not (levels[0].standard_error > 0.0) { fail :no_variation }
   used = up_to_plateau(levels) else fail :still_growing
+  proof no_level_is_much_wider(levels, used.size - 1, widest_error(used))
   Estimate {
     mean: @mean() else panic("a run with levels has a mean"),
     standard_error: widest_error(used),

@@ -25,8 +25,9 @@ fn chance_growth(base: Level, later: Level) -> F64 {
 fn is_level_with(base: Level, later: Level) -> Bool {
   claim if result { is_at_most_a_third_above(base, later) }
 
-  later.standard_error <= base.standard_error
-    or later.standard_error / base.standard_error <= 1.0 + chance_growth(base, later)
+  if later.standard_error <= base.standard_error { return true }
+  base.standard_error > 0.0
+    and later.standard_error / base.standard_error <= 1.0 + chance_growth(base, later)
 }
 
 pub fn widest_error(levels: [Level]) -> F64 {
@@ -60,6 +61,8 @@ fn outlasts_correlation(levels: [Level]) -> Bool {
 
 // Every later level is compared, since a slower correlation can start the growth again.
 fn starts_plateau(levels: [Level], start: Size) -> Bool {
+  claim result == plateau_ends_at(levels, start + 2)
+
   start + plateau_width <= levels.size
     and levels[start + 1..].all(later => is_level_with(levels[start], later))
     and outlasts_correlation(levels[..start + plateau_width])
@@ -67,7 +70,8 @@ fn starts_plateau(levels: [Level], start: Size) -> Bool {
 
 // Returns the levels up to the end of the first plateau, or none if there isn't one.
 pub fn up_to_plateau(levels: [Level]) -> [Level]? {
-  claim (result is none) == every start in 0..levels.size { not starts_plateau(levels, start) }
+  claim (result is none) == every end in 0..levels.size { not plateau_ends_at(levels, end) }
+  claim if result is some(used) { first_plateau_ends_at(levels, used.size - 1) }
   claim if result is some(used) {
     stops_growing_by(levels, used.size - 1) and identical(used, levels[..used.size])
   }
@@ -79,6 +83,26 @@ pub fn up_to_plateau(levels: [Level]) -> [Level]? {
   none
 }
 
+// The plateau as README.md defines it. The numbers are written out, so that a change to one of the
+// constants above can't change the claims too.
+pub spec fn plateau_ends_at(levels: [Level], end: Int) -> Bool {
+  if not (2 <= end < levels.size) { return false }
+  growth = widest_error(levels[..end + 1]) / levels[0].standard_error
+  every k in end - 1..levels.size { is_within_chance(levels[end - 2], levels[k]) }
+    and F64(levels[end].block_size) >= 8.0 * (growth * growth - 1.0)
+}
+
+pub spec fn first_plateau_ends_at(levels: [Level], end: Int) -> Bool {
+  plateau_ends_at(levels, end) and every earlier in 0..end { not plateau_ends_at(levels, earlier) }
+}
+
+spec fn is_within_chance(base: Level, later: Level) -> Bool {
+  deviation = (0.5 / F64(later.blocks - 1) - 0.5 / F64(base.blocks - 1)).sqrt()
+  later.standard_error <= base.standard_error
+    or (base.standard_error > 0.0
+      and later.standard_error / base.standard_error <= 1.0 + 2.5 * deviation)
+}
+
 // What a user may take "leveled off" to mean, whatever the test above allows for chance: no level
 // has an error more than a third above that of the level two below `end`, from that one onward.
 pub spec fn stops_growing_by(levels: [Level], end: Int) -> Bool {
@@ -87,5 +111,18 @@ pub spec fn stops_growing_by(levels: [Level], end: Int) -> Bool {
 }
 
 spec fn is_at_most_a_third_above(base: Level, later: Level) -> Bool {
-  later.standard_error <= base.standard_error or later.standard_error / base.standard_error <= 1.33
+  later.standard_error <= base.standard_error
+    or (base.standard_error > 0.0 and later.standard_error / base.standard_error <= 1.33)
+}
+
+// Once the error has stopped growing, no level is much above the widest error up to there.
+pub proof fn no_level_is_much_wider(levels: [Level], end: Int, widest: F64) {
+  require stops_growing_by(levels, end), widest > 0.0
+  require every k in 0..=end { not (levels[k].standard_error > widest) }
+
+  claim every level in levels { not (level.standard_error / widest > 1.33) }
+
+  prove every k, level in levels { not (level.standard_error / widest > 1.33) } by {
+    cases k <= end
+  }
 }
