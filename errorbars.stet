@@ -175,11 +175,26 @@ pub fn Run.estimate(self) -> Estimate fails NoEstimate {
 
   claim if succeeds { result.standard_error >= @levels()[0].standard_error > 0.0 }
 
+  // The effective samples shrink by the square of how much wider the bar is than the usual one.
+  claim if succeeds {
+    widening = result.standard_error / @levels()[0].standard_error
+    result.effective_samples == F64(@count()) / (widening * widening)
+  }
+
+  // A run that has leveled off is worth at least 80 samples, and never more than it really has.
+  claim if succeeds { 80.0 <= result.effective_samples <= F64(@count()) }
+
   if @count() < min_samples { fail :too_short }
   levels = @levels()
   if not (levels[0].standard_error > 0.0) { fail :no_variation }
   used = up_to_plateau(levels) else fail :still_growing
   proof no_level_is_much_wider(levels, used.size - 1, widest_error(used))
+  spec top = levels[used.size - 1]
+  prove identical(used[0], levels[0])
+  prove F64(top.block_size) >= 8.0 * (inefficiency(used) - 1.0)
+  prove top.block_size >= 4
+  prove @count() >= 32 * top.block_size
+  proof bound_effective_samples(@count(), top.block_size, inefficiency(used))
   Estimate {
     mean: @mean() else panic("a run with levels has a mean"),
     standard_error: widest_error(used),
@@ -232,4 +247,11 @@ spec fn is_within(estimate: Estimate, goal: Target) -> Bool {
     :absolute(error) => estimate.standard_error <= error
     :relative(fraction) => estimate.standard_error <= fraction * estimate.mean.abs()
   }
+}
+
+proof fn bound_effective_samples(count: Size, block_size: Int, worth: F64) {
+  require block_size >= 4, count >= 32 * block_size
+  require not (worth < 1.0), F64(block_size) >= 8.0 * (worth - 1.0)
+
+  claim 80.0 <= F64(count) / worth <= F64(count)
 }

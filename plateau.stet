@@ -46,6 +46,8 @@ pub fn widest_error(levels: [Level]) -> F64 {
 pub fn inefficiency(levels: [Level]) -> F64 {
   require not levels.is_empty()
 
+  claim if levels[0].standard_error > 0.0 { not (result < 1.0) }
+
   ratio = widest_error(levels) / levels[0].standard_error
   ratio * ratio
 }
