@@ -12,7 +12,7 @@ import ./plateau {
   plateau_ends_at, stops_growing_by, up_to_plateau, widest_error,
 }
 import ./scale { Scale }
-import ./target { more_samples }
+import ./target { int_limit, more_samples }
 
 pub type Level = plateau.Level
 pub type Target = target.Target
@@ -213,6 +213,28 @@ pub fn Run.forecast(self, goal: Target) -> Forecast {
 
   claim if result is :met(reported) { identical(reported, @estimate()) }
   claim if result is :needs(samples) | :unsettled(samples) { samples >= 1 }
+  claim (result is :no_variation) == (@estimate() fails :no_variation)
+  claim if @count() < 512 { result is :unsettled(samples) and @count() + samples == 512 }
+
+  // It asks for just the length that the error needs, and only gives up if an Int can't hold that.
+  claim if @estimate() returns leveled and not is_within(leveled, goal) {
+    length = length_to_meet(goal, @count(), leveled.mean, leveled.standard_error)
+    if length < int_limit {
+      result is :needs(samples) and samples == max(Int(length.ceil()) - @count(), 1)
+    } else {
+      result is :out_of_reach
+    }
+  }
+
+  // Until the error levels off, it goes by the widest one so far, and at least doubles the run.
+  claim if (@estimate() fails :still_growing) and @mean() is some(mean) {
+    length = length_to_meet(goal, @count(), mean, widest_error(@levels()))
+    if length < int_limit {
+      result is :unsettled(samples) and samples == max(Int(length.ceil()) - @count(), @count())
+    } else {
+      result is :out_of_reach
+    }
+  }
 
   estimate = @estimate() catch reason { return @forecast_without_estimate(goal, reason) }
   allowed = goal.allowed_error(estimate.mean)
@@ -242,11 +264,40 @@ pub fn Run.meets(self, goal: Target) -> Bool {
   @forecast(goal) is :met(_)
 }
 
+// Nobody is told to give up on a target that's within a factor of 1,000 of their error.
+pub proof fn Run.keeps_near_targets_in_reach(self, allowed: Tolerance) {
+  require @count() <= 1_000_000_000_000
+
+  claim if @estimate() returns leveled and leveled.standard_error / allowed <= 1000.0 {
+    @forecast(:absolute(allowed)) is :met(_) | :needs(_)
+  }
+
+  if @estimate() returns leveled and leveled.standard_error / allowed <= 1000.0 {
+    near_target_fits(@count(), leveled.standard_error, allowed)
+  }
+}
+
+proof fn near_target_fits(count: Size, error: F64, allowed: Tolerance) {
+  require count <= 1_000_000_000_000, error > 0.0, error / allowed <= 1000.0
+
+  claim length_to_meet(:absolute(allowed), count, 0.0, error) < int_limit
+}
+
 spec fn is_within(estimate: Estimate, goal: Target) -> Bool {
   match goal {
     :absolute(error) => estimate.standard_error <= error
     :relative(fraction) => estimate.standard_error <= fraction * estimate.mean.abs()
   }
+}
+
+// The length at which a run would meet the target, if its error fell with the square root of that.
+spec fn length_to_meet(goal: Target, count: Size, mean: F64, error: F64) -> F64 {
+  excess = match goal {
+    :absolute(allowed) => error / allowed
+    :relative(fraction) => error / (fraction * mean.abs())
+  }
+
+  F64(count) * excess * excess
 }
 
 proof fn bound_effective_samples(count: Size, block_size: Int, worth: F64) {

@@ -13,10 +13,18 @@ pub fn Target.allowed_error(self, mean: F64) -> F64 {
   }
 }
 
+// The first float that's too large for an Int, which is 2^63. Only claims use it.
+pub const int_limit = 9_223_372_036_854_775_808.0
+
 // Returns how many more samples would shrink the error to the allowed one, and at least `fewest`.
 // Returns none if that's too many for an Int.
 pub fn more_samples(count: Size, error: F64, allowed: F64, fewest: Size) -> Int? {
-  claim if result is some(more) { more >= fewest }
+  spec length = F64(count) * (error / allowed) * (error / allowed)
+
+  claim (result is not none) == (length < int_limit)
+  claim if result is some(more) {
+    more >= fewest and more == max(Int(length.ceil()) - count, fewest)
+  }
 
   // An error falls with the square root of the count.
   ratio = error / allowed
