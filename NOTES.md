@@ -1,6 +1,7 @@
 # Notes
 
 ## Open questions about the spec
+- **Should a short run get an error bar at all?** Rule 5 doesn't hold for a run that's too short to have shown its stream's rare events or slowest drift, and README.md has the figures. The samples can't reveal that, and a higher minimum than 512 would only move the problem to rarer events, while making every cheap stream wait. So we kept 512, and README.md tells callers to set their own minimum. The owner may prefer `Run` to require one.
 - **Has a stream that never varies leveled off?** Its error is 0 at every level, but a stuck sampler, a coarse timer and a rare event that hasn't happened yet all look like that. We took the safer reading: it gets no error bar and meets no target, and the caller is told why.
 - **How few blocks are too few, and what is "stops growing"?** The spec gives no numbers. We chose 32 blocks and the test that README.md describes, by trying streams whose true error is known. So no run of under 512 samples gets an error bar.
 - **May the error bar be narrower than the usual one?** When neighbors alternate, the true error is smaller than that of independent samples. We never report less than the usual error, so such a stream gets a bar that's too wide, and at most as many effective samples as real ones.

@@ -13,8 +13,11 @@ import random
 fn main() {
   var rng = random.new(1), x = 0.0, run = Run()
 
-  // Some streams never level off, so always set a budget.
-  while run.count() < 10_000_000 and not run.meets(:absolute(0.02)) {
+  // A short run can look calmer than its stream is, so set a minimum that suits your system.
+  // Some streams never level off, so set a budget too.
+  minimum = 65_536
+  budget = 10_000_000
+  while run.count() < minimum or (run.count() < budget and not run.meets(:absolute(0.02))) {
     for _ in 0..1000 {
       x = 0.9 * x + rng.normal()  // Your simulation's next result goes here.
       run.add(x)
@@ -60,7 +63,22 @@ Only levels with at least 32 blocks are used, and a run needs at least 512 sampl
 
 The standard error is the widest of any level up to the plateau's end. Expect to need some 300 to 500 effective samples.
 
-No method can see a drift that's slower than the run, or an event that hasn't happened yet. A weak, slow drift under loud noise can also pass for a plateau in a short run, and then the bar is too narrow. If you know how slow your system can be, run well past that before you trust `meets`. Leave out warm-up samples, since they count toward the mean.
+Leave out warm-up samples, since they count toward the mean.
+
+## A short run can get a bar that's far too narrow
+An honest bar has the true mean within 1.96 errors in 95% of runs. But the package only knows the samples that it has seen. If they happen to be calmer than the stream is, they level off too soon, and `meets` says yes. This is how often the first estimate had the true mean within 1.96 errors, in 1,000 runs of each stream, by the length at which the caller started to ask:
+
+| Stream | From 512 | From 4,096 | From 65,536 |
+|-|-:|-:|-:|
+| Waits in an M/M/1 queue at 80% load | 88% | 88% | 93% |
+| A slow signal (memory 0.99, size 1) under noise of 5 | 59% | 89% | 93% |
+| Timings of 100 ± 2, with a pause of 5,000 in one sample of a thousand, at random | 39% | 91% | 95% |
+
+**These aren't worst cases, and no length is safe for every stream.** A rarer pause or a slower signal does as badly in a longer run. A tight target is no protection either: until their first pause, those timings give about 100 ± 0.09 from 512 samples, and their true mean is 105.
+
+So choose a minimum length from what you know of your system, and don't trust `meets` before it. In the table, 65,536 samples hold about 65 pauses, or 650 times the 100 samples that the slow signal takes to fade. Take most care with skewed data, such as latencies and waits, where a few large values make up much of the mean.
+
+Bell-shaped streams with one plain correlation (memory 0 to 0.9) do well from the start: 92% to 95% at the first estimate, and 94% to 95% in long runs, where the usual bar managed as little as 37%. A milder signal under noise (memory 0.95, noise 2) gave 89% and 94%.
 
 ## What's proved
 - Each level counts exactly its completed blocks: after n samples, level k has n / 2^k, rounded down.
@@ -74,5 +92,5 @@ No method can see a drift that's slower than the run, or an event that hasn't ha
 ## What's only tested
 - The values of the mean and of each level's error, against a model that keeps every sample, including huge, tiny and nearly equal ones.
 - That a plateau is found when there is one, the two exact conditions above, the number of effective samples, and the size of a forecast.
-- That the bars are honest. test/coverage.stet tries 1,000 runs of each of five streams whose true error is known. In long runs, over 99% got an estimate, and the true mean was within 1.96 errors in 94% to 95% of those. The usual bar managed as little as 37%. Stopping at the earliest chance gave 92% to 95%, and 89% for a slow signal under loud noise.
+- How honest the bars are. test/coverage.stet measures the figures above, on eight streams whose true mean and error are known, and fails if one in the table moves by more than a point.
 - A run of 200 million samples (test/long_run.stet).

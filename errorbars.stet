@@ -257,7 +257,8 @@ fn Run.forecast_without_estimate(self, goal: Target, reason: NoEstimate) -> Fore
   }
 }
 
-// Returns true if the error has leveled off and is within the target.
+// Returns true if the error has leveled off and is within the target. A run that's too short to
+// have shown a rare event or a slow drift can pass, so set a minimum length too (see README.md).
 pub fn Run.meets(self, goal: Target) -> Bool {
   claim result == (@estimate() returns leveled and is_within(leveled, goal))
 
