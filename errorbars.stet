@@ -74,6 +74,7 @@ pub fn Run.new() -> Run {
 // Adds the next sample. Their order matters, so add them as they were produced.
 pub fn Run.add(edit self, sample: F64) fails NotFinite {
   claim fails == not sample.is_finite()
+  claim if fails NotFinite { value } { identical(value, sample) }
   claim if succeeds { @count() == (old self).count() + 1 } else { identical(self, old self) }
 
   if not sample.is_finite() { fail NotFinite { value: sample } }
@@ -87,6 +88,9 @@ pub fn Run.add_all(edit self, samples: [F64]) fails NotFinite {
   claim fails == samples.any(sample => not sample.is_finite())
   claim if succeeds { @count() == (old self).count() + samples.size }
   claim if fails { identical(self, old self) }
+  claim if fails NotFinite { value } {
+    identical(some(value), samples.first_where(sample => not sample.is_finite()))
+  }
 
   if samples.first_where(sample => not sample.is_finite()) is some(value) {
     fail NotFinite { value }

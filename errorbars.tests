@@ -111,6 +111,29 @@ test "a run agrees with a model that keeps every sample" (seed: u32, count: Leng
   expect_same_levels(run.levels(), plain_levels(samples))
 }
 
+fn expect_agrees_with_model(samples: [F64]) {
+  run = run_of(samples)
+  size = plain_mean(samples.map(sample => sample.abs()))
+  expect run.mean() is some(mean) and mean.is_near(plain_mean(samples), size * 1e-12)
+  expect_same_levels(run.levels(), plain_levels(samples))
+}
+
+type Doublings = Int where 1 <= it <= 400
+
+// The unit changes while any of the levels has a block that's waiting for its partner.
+test "a sudden, much larger sample agrees with the model" (seed: u32, at: Length, jump: Doublings) {
+  var samples = correlated(seed, 3001, 0.5)
+  samples[at] = samples[at].ldexp(jump)
+  expect_agrees_with_model(samples)
+}
+
+test "a long run agrees with the model at every level, even after a late outlier" {
+  var samples = correlated(14, 300_001, 0.99)
+  samples[250_001] = 1e4
+  expect run_of(samples).levels().size == 14
+  expect_agrees_with_model(samples)
+}
+
 test "it makes no difference how samples are split into batches" (seed: u32, cut: u8) {
   samples = correlated(seed, 300, 0.5)
   var run = Run()
@@ -166,6 +189,12 @@ test "any finite samples have a finite mean and finite errors" (values: [F64], s
   expect run.levels().all(level => level.standard_error.is_finite() and level.standard_error >= 0.0)
 }
 
+test "the mean is never outside the samples" (values: [F64], stretch: u8) {
+  samples = values.filter(value => value.is_finite()).flat_map(value => List.filled(stretch, value))
+  mean = run_of(samples).mean() else return
+  expect samples.any(sample => sample <= mean) and samples.any(sample => sample >= mean)
+}
+
 test "a run needs 512 samples for an estimate" {
   samples = correlated(4, 512, 0.0)
   expect Run().estimate() fails :too_short
@@ -204,6 +233,18 @@ test "a trend, a jump and a random walk never level off" {
 
 test "samples that never vary have no estimate" {
   expect run_of(List.filled(5000, each(0.0, 0.1))).estimate() fails :no_variation
+}
+
+test "one sample that differs in its last digit counts as variation" {
+  constant = each(0.1, -1e-290, 1e300, F64.max_value())
+  var samples = List.filled(1001, constant)
+  samples[each(0, 1, 500, 1000)] = constant.nextafter(0.0)
+  expect run_of(samples).estimate().standard_error > 0.0
+}
+
+test "an error that's too small for a float meets no target" {
+  run = run_of(List.filled_by(1000, i => if i % 2 == 0 { 0.0 } else { 5e-324 }))
+  expect run.forecast(:absolute(1.0)) == :no_variation
 }
 
 test "samples that alternate get the usual error, and not zero" {
