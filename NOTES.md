@@ -20,4 +20,4 @@
 - A run that has leveled off can go back to `:still_growing`, and a met target can become unmet, as more samples arrive.
 - A run of under 512 samples is `:too_short` even if it doesn't vary, and its forecast asks for the rest of the 512.
 - While the error is still growing, the forecast asks to double the run, or for what the widest error so far would need, if that's more.
-- Any finite sample is accepted. An error that's too small for a float, or under about 1e-160 of the largest sample, reads as 0.
+- Any finite sample is accepted. An error that's too small for a float, or under about 1e-160 of the largest sample, reads as 0. If that happens to the usual error, the run is `:no_variation`, even though its samples differ.

@@ -81,16 +81,34 @@ So choose a minimum length from what you know of your system, and don't trust `m
 Bell-shaped streams with one plain correlation (memory 0 to 0.9) do well from the start: 92% to 95% at the first estimate, and 94% to 95% in long runs, where the usual bar managed as little as 37%. A milder signal under noise (memory 0.95, noise 2) gave 89% and 94%.
 
 ## What's proved
+**Counts and memory**
 - Each level counts exactly its completed blocks: after n samples, level k has n / 2^k, rounded down.
-- Only levels that have a block are kept, so there's one for each binary digit of n.
-- `levels()` has exactly the levels with 32 blocks or more, and an estimate's error is that of one of them. It's above 0, and at least the first level's, which is the usual error.
-- There's an estimate only after 512 samples, and only if the error has leveled off, in this sense: some level has at least two usable levels above it, and none of those above it has an error more than a third larger.
+- Only levels that have a block are kept, so there's one for each binary digit of n. A run has four fields for each level, four for itself, and no others.
+- A sample is refused exactly when it isn't finite. The refusal names it, and leaves the run as it was.
+
+**The estimate**
+- `levels()` has exactly the levels with 32 blocks or more.
+- There's an estimate exactly when the run has 512 samples, its first level's error is above 0, and its levels have a plateau as defined above. Otherwise the failure names the first of those that's missing.
+- The estimate's error is the widest of any level up to the end of the first plateau, and its `block_size` is that of the plateau's last level.
+- That error is at least the first level's, which is the usual bar, and no level in `levels()` has an error more than a third above it.
+- The error has leveled off in this plain sense too: no level after the plateau's first has an error more than a third above that one's.
+- The effective samples are the count, divided by the square of how many times wider the bar is than the usual one. They're at least 80, and at most the count.
+
+**Targets and forecasts**
 - A target is met exactly when there's an estimate and its error is within the target.
+- A run that has leveled off and misses its target is asked to reach a length of count × (error / allowed error)², rounded up. One that's still growing is asked for the same by its widest error so far, or to double if that's more. One that's too short is asked for the rest of its 512.
 - A forecast that asks for more samples asks for at least one.
-- A sample is refused exactly when it isn't finite, and a refusal leaves the run as it was.
+- It's `:no_variation` exactly when `estimate()` fails for that reason, and `:out_of_reach` exactly when that length doesn't fit in an Int. So for a run of up to 10^12 samples, an absolute target of a thousandth of its estimate's error or more is in reach.
+
+**Where the proofs stop.** They take the mean and each level's error as given, so they don't show that those are the right numbers for your samples. Nor do they show that a plateau gives the true error, or that a forecast comes true. Their formulas are in floats, with rounding.
 
 ## What's only tested
-- The values of the mean and of each level's error, against a model that keeps every sample, including huge, tiny and nearly equal ones.
-- That a plateau is found when there is one, the two exact conditions above, the number of effective samples, and the size of a forecast.
+- The values of the mean and of each level's error, against a model that keeps every sample. That includes huge, tiny and nearly equal samples, sudden outliers, and a run of 300,001.
+- That `add_all` gives the same run as `add`, and that the first level's error is above 0 when the samples vary (NOTES.md has the exception).
+- That steady streams reach a plateau, that trends, jumps and random walks don't, and that a forecast is near what it really takes.
 - How honest the bars are. test/coverage.stet measures the figures above, on eight streams whose true mean and error are known, and fails if one in the table moves by more than a point.
-- A run of 200 million samples (test/long_run.stet).
+- The bytes that a whole run takes. It allocates at most 128 for each level, and test/long_run.stet adds 200 million samples under a limit of 64 KB.
+
+## What's checked at run time
+- A target's number has to be positive and finite, as above.
+- A run panics if its count would pass 2^56.

@@ -193,11 +193,13 @@ pub fn Run.estimate(self) -> Estimate fails NoEstimate {
   if not (levels[0].standard_error > 0.0) { fail :no_variation }
   used = up_to_plateau(levels) else fail :still_growing
   proof no_level_is_much_wider(levels, used.size - 1, widest_error(used))
-  spec top = levels[used.size - 1]
   prove identical(used[0], levels[0])
+
+  // The run has 32 of the plateau's longest blocks, and each is worth over 2.5 independent samples.
+  spec top = levels[used.size - 1]
+  prove @count() >= 32 * top.block_size
   prove F64(top.block_size) >= 8.0 * (inefficiency(used) - 1.0)
   prove top.block_size >= 4
-  prove @count() >= 32 * top.block_size
   proof bound_effective_samples(@count(), top.block_size, inefficiency(used))
   Estimate {
     mean: @mean() else panic("a run with levels has a mean"),
