@@ -231,6 +231,16 @@ test "a trend, a jump and a random walk never level off" {
   for samples in [trend, jump, walk] { expect run_of(samples).estimate() fails :still_growing }
 }
 
+test "a trend doesn't level off just because its samples alternate" {
+  run = run_of(List.filled_by(65_536, i => (if i % 2 == 0 { 90.0 } else { 110.0 }) + F64(i) / 1e5))
+
+  // The error drops at the second level, and then grows at every one, almost back to the first's.
+  errors = run.levels().map(level => level.standard_error)
+  expect errors[1..].is_sorted() and errors[11] > 30.0 * errors[1] and errors[11] < errors[0]
+  expect run.estimate() fails :still_growing
+  expect not run.meets(:absolute(1.0))
+}
+
 test "samples that never vary have no estimate" {
   expect run_of(List.filled(5000, each(0.0, 0.1))).estimate() fails :no_variation
 }
