@@ -241,6 +241,44 @@ test "a trend doesn't level off just because its samples alternate" {
   expect not run.meets(:absolute(1.0))
 }
 
+// These are antithetic pairs, the gaps between jittery timestamps, and three jobs taking turns.
+fn canceling_noise(seed: Int, count: Size) -> List<F64> {
+  noise = correlated(seed, count + 1, 0.0)
+  match each(0, 1, 2) {
+    0 => List.filled_by(count, i => if i % 2 == 0 { noise[i] } else { -noise[i - 1] })
+    1 => List.filled_by(count, i => noise[i + 1] - noise[i])
+    else => List.filled_by(count, i => F64(i % 3))
+  }
+}
+
+// These are a trend, a jump and a signal that's too slow for the run.
+fn drift_of_each_kind(seed: Int, count: Size) -> List<F64> {
+  match each(0, 1, 2) {
+    0 => List.filled_by(count, i => F64(i))
+    1 => List.filled_by(count, i => F64(2 * i / count))
+    else => correlated(seed, count, 0.9999)
+  }
+}
+
+type Percent = Int where 50 <= it <= 200
+
+test "noise that cancels doesn't hide a drift" (seed: u32, extra: Length, percent: Percent) {
+  count = 4096 + extra
+  noise = canceling_noise(seed, count)
+  drift = drift_of_each_kind(Int(seed) + 1, count)
+
+  // The drift's error at the top level is this percentage of the noise's usual error.
+  wanted = F64(percent) / 100.0 * plain_levels(noise)[0].standard_error
+  weight = wanted / plain_levels(drift)[7].standard_error
+  run = run_of(List.filled_by(count, i => noise[i] + weight * drift[i]))
+  expect run.estimate() fails :still_growing
+}
+
+test "noise that cancels levels off when there's no drift" (seed: u32, extra: Length) {
+  run = run_of(canceling_noise(seed, 512 + extra))
+  expect run.estimate().standard_error == run.levels()[0].standard_error
+}
+
 test "samples that never vary have no estimate" {
   expect run_of(List.filled(5000, each(0.0, 0.1))).estimate() fails :no_variation
 }

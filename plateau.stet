@@ -107,9 +107,18 @@ spec fn is_within_chance(base: Level, later: Level) -> Bool {
 
 // What a user may take "leveled off" to mean, whatever the test above allows for chance: no level
 // has an error more than a third above that of the level two below `end`, from that one onward.
+// Nor is it that far above any level in between, unless it's at most an eighth of the usual error.
 pub spec fn stops_growing_by(levels: [Level], end: Int) -> Bool {
   2 <= end < levels.size
     and every k in end - 1..levels.size { is_at_most_a_third_above(levels[end - 2], levels[k]) }
+    and never_climbs_from(levels, end - 2)
+}
+
+spec fn never_climbs_from(levels: [Level], start: Size) -> Bool {
+  every k in start..levels.size {
+    levels[k].standard_error <= levels[0].standard_error / 8.0
+      or every earlier in start..k { is_at_most_a_third_above(levels[earlier], levels[k]) }
+  }
 }
 
 spec fn is_at_most_a_third_above(base: Level, later: Level) -> Bool {
