@@ -57,8 +57,9 @@ A target is `:absolute(error)`, or `:relative(fraction)` of the mean's size. It 
 Adding a sample takes about 10 ns. The other calls look at every level, so ask between batches.
 
 ## When the error has leveled off
-Only levels with at least 32 blocks are used, and a run needs at least 512 samples. The plateau is the first three levels in a row for which both of these hold:
+Only levels with at least 32 blocks are used, and a run needs at least 512 samples. The plateau is the first three levels in a row for which all of these hold:
 - No later level's error, however far up, is above the first one's by more than chance explains (2.5 standard deviations).
+- The error doesn't dip and climb again: from the first one on, no level's is more than a third above an earlier one's. An error of at most an eighth of the usual one is too small to count as a climb.
 - The third one's blocks are at least 8 × (g − 1) samples long, where g samples are worth one independent sample.
 
 The standard error is the widest of any level up to the plateau's end. Expect to need some 300 to 500 effective samples.
@@ -91,7 +92,7 @@ Bell-shaped streams with one plain correlation (memory 0 to 0.9) do well from th
 - There's an estimate exactly when the run has 512 samples, its first level's error is above 0, and its levels have a plateau as defined above. Otherwise the failure names the first of those that's missing.
 - The estimate's error is the widest of any level up to the end of the first plateau, and its `block_size` is that of the plateau's last level.
 - That error is at least the first level's, which is the usual bar, and no level in `levels()` has an error more than a third above it.
-- The error has leveled off in this plain sense too: no level after the plateau's first has an error more than a third above that one's.
+- The error has leveled off in this plain sense too: no level after the plateau's first has an error more than a third above that one's. Nor is it that far above any level in between, unless it's at most an eighth of the usual error.
 - The effective samples are the count, divided by the square of how many times wider the bar is than the usual one. They're at least 80, and at most the count.
 
 **Targets and forecasts**
@@ -105,7 +106,7 @@ Bell-shaped streams with one plain correlation (memory 0 to 0.9) do well from th
 ## What's only tested
 - The values of the mean and of each level's error, against a model that keeps every sample. That includes huge, tiny and nearly equal samples, sudden outliers, and a run of 300,001.
 - That `add_all` gives the same run as `add`, and that the first level's error is above 0 when the samples vary (NOTES.md has the exception).
-- That steady streams reach a plateau, that trends, jumps and random walks don't, and that a forecast is near what it really takes.
+- That steady streams reach a plateau, that trends, jumps and random walks don't, that noise which cancels doesn't hide a drift that shows in the levels, and that a forecast is near what it really takes.
 - How honest the bars are. test/coverage.stet measures the figures above, on eight streams whose true mean and error are known, and fails if one in the table moves by more than a point.
 - The bytes that a whole run takes. It allocates at most 128 for each level, and test/long_run.stet adds 200 million samples under a limit of 64 KB.
 

@@ -16,6 +16,9 @@ pub const min_samples = 16 * min_blocks
 // How many standard deviations of chance growth a plateau may have.
 const allowed_deviations = 2.5
 
+// More than chance explains at any level, and less than the 41% that a drift adds at each one.
+const steep_growth = 1.33
+
 // Returns the fraction by which chance alone could put the later level's error above the base's.
 // The later level is made of the base's blocks, so the noise that they share cancels.
 fn chance_growth(base: Level, later: Level) -> F64 {
@@ -61,12 +64,36 @@ fn outlasts_correlation(levels: [Level]) -> Bool {
   F64(levels[levels.size - 1].block_size) >= 8.0 * (inefficiency(levels) - 1.0)
 }
 
+// If neighbors cancel, the error falls at first, and a drift can then make it grow for many levels
+// without passing the plateau's first.
+fn climbs_from(levels: [Level], start: Size) -> Bool {
+  require start < levels.size
+
+  claim result == not never_climbs_from(levels, start)
+
+  // The top level has under 64 blocks, so even if they all moved together, the usual bar would
+  // cover an error this small. Below it, rounding alone can make the error grow.
+  negligible = levels[0].standard_error / 8.0
+  for k in start..levels.size {
+    if levels[k].standard_error <= negligible { continue }
+    if levels[start..k].any(earlier => grows_steeply(earlier, levels[k])) { return true }
+  }
+
+  false
+}
+
+fn grows_steeply(base: Level, later: Level) -> Bool {
+  if later.standard_error <= base.standard_error { return false }
+  not (base.standard_error > 0.0 and later.standard_error / base.standard_error <= steep_growth)
+}
+
 // Every later level is compared, since a slower correlation can start the growth again.
 fn starts_plateau(levels: [Level], start: Size) -> Bool {
   claim result == plateau_ends_at(levels, start + 2)
 
   start + plateau_width <= levels.size
     and levels[start + 1..].all(later => is_level_with(levels[start], later))
+    and not climbs_from(levels, start)
     and outlasts_correlation(levels[..start + plateau_width])
 }
 
@@ -91,6 +118,7 @@ pub spec fn plateau_ends_at(levels: [Level], end: Int) -> Bool {
   if not (2 <= end < levels.size) { return false }
   growth = widest_error(levels[..end + 1]) / levels[0].standard_error
   every k in end - 1..levels.size { is_within_chance(levels[end - 2], levels[k]) }
+    and never_climbs_from(levels, end - 2)
     and F64(levels[end].block_size) >= 8.0 * (growth * growth - 1.0)
 }
 

@@ -18,6 +18,18 @@ test "growth that resumes cancels an earlier plateau" {
   expect plateau_error([1.0, 1.0, 1.0, 1.0, 1.0, 1.0, 1.4]) is none
 }
 
+test "growth out of a dip counts, until it levels off too" {
+  expect plateau_error([1.0, 0.25, 0.35, 0.5, 0.7]) is none
+  expect plateau_error([1.0, 0.25, 0.35, 0.5, 0.5, 0.5]) == 1.0
+  expect plateau_error([1.0, 0.5, 0.5, 0.6, 0.66]) == 1.0
+  expect plateau_error([1.0, 0.5, 0.5, 0.6, 0.67]) is none
+}
+
+test "growth doesn't count while it's within an eighth of the usual error" {
+  expect plateau_error([1.0, 0.0, 0.01, 0.05, 0.125]) == 1.0
+  expect plateau_error([1.0, 0.0, 0.01, 0.05, 0.126]) is none
+}
+
 test "a level may be above the plateau by as much as chance explains" {
   // From 128 blocks to 32, that's 27.6%.
   expect plateau_error([1.0, 1.0, 1.0, 1.0, 1.27]) == 1.0
