@@ -134,6 +134,17 @@ test "a long run agrees with the model at every level, even after a late outlier
   expect_agrees_with_model(samples)
 }
 
+// Whole numbers can be summed exactly. Rounding that builds up with the length would pass the error
+// bar in a long enough run, as that shrinks.
+test "the mean is right to its last digits" (seed: u32, first: i32, center: i32, spread: u16) {
+  count = each(3, 1000, 50_001)
+  noise = correlated(seed, count - 1, 0.5)
+  samples = [F64(first)] + noise.map(sample => (F64(center) + F64(spread) * sample).round())
+  largest = samples.map(sample => sample.abs()).max() else panic("there are samples")
+  expect run_of(samples).mean() is some(mean)
+    and mean.is_near(plain_mean(samples), 4.0 * F64.epsilon() * largest)
+}
+
 test "it makes no difference how samples are split into batches" (seed: u32, cut: u8) {
   samples = correlated(seed, 300, 0.5)
   var run = Run()
