@@ -105,6 +105,7 @@ Bell-shaped streams with one plain correlation (memory 0 to 0.9) do well from th
 
 ## What's only tested
 - The values of the mean and of each level's error, against a model that keeps every sample. That includes huge, tiny and nearly equal samples, sudden outliers, and a run of 300,001.
+- That rounding doesn't build up in the mean. test/odd_start.stet checks it after a billion samples.
 - That `add_all` gives the same run as `add`, and that the first level's error is above 0 when the samples vary (NOTES.md has the exception).
 - That steady streams reach a plateau, that trends, jumps and random walks don't, that noise which cancels doesn't hide a drift that shows in the levels, and that a forecast is near what it really takes.
 - How honest the bars are. test/coverage.stet measures the figures above, on eight streams whose true mean and error are known, and fails if one in the table moves by more than a point.

@@ -106,7 +106,7 @@ pub fn Run.count(self) -> Size { @ladder.count }
 pub fn Run.mean(self) -> F64? {
   claim (result is none) == (@count() == 0)
 
-  @ladder.tallies.first().map(tally => @scale.value_at(tally.mean))
+  @ladder.mean().map(offset => @scale.value_at(offset))
 }
 
 // Returns the number of completed blocks of 1, 2, 4, ... samples, for every level that is kept.

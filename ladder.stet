@@ -4,7 +4,7 @@
 // A summary of one level's completed blocks.
 pub type Tally {
   pub readonly blocks: Size = 0,
-  pub readonly mean: F64 = 0.0,
+  mean: F64 = 0.0,     // Its rounding builds up, which is too little to matter for `squares`.
   squares: F64 = 0.0,  // The sum of the blocks' squared distances from the mean.
   latest: F64 = 0.0,   // While the count is odd, this block is waiting for its partner.
 }
@@ -53,6 +53,20 @@ pub fn Ladder.add(edit self, value: F64) {
   }
 
   @tallies.push(Tally { blocks: 1, mean: block, latest: block })
+}
+
+// Each value is in just one of the blocks that are waiting for a partner. Those were averaged in
+// pairs, so their rounding doesn't build up with the count, as a running mean's does.
+pub fn Ladder.mean(self) -> F64? {
+  claim (result is none) == (@count == 0)
+
+  if @count == 0 { return none }
+  var total = 0.0
+  for k, tally in @tallies {
+    if tally.blocks % 2 == 1 { total += tally.latest.ldexp(k) }
+  }
+
+  total / F64(@count)
 }
 
 // Makes it as if every value so far had been halved this many times.
