@@ -64,7 +64,7 @@ Only levels with at least 32 blocks are used, and a run needs at least 512 sampl
 
 The standard error is the widest of any level up to the plateau's end. Expect to need some 300 to 500 effective samples.
 
-Leave out warm-up samples, since they count toward the mean.
+Leave out warm-up samples, since they count toward the mean. The bar doesn't cover rounding the mean to a float, so subtract a large offset first if the error would be under about 1e-15 of the mean.
 
 ## A short run can get a bar that's far too narrow
 An honest bar has the true mean within 1.96 errors in 95% of runs. But the package only knows the samples that it has seen. If they happen to be calmer than the stream is, they level off too soon, and `meets` says yes. This is how often the first estimate had the true mean within 1.96 errors, in 1,000 runs of each stream, by the length at which the caller started to ask:
@@ -77,7 +77,7 @@ An honest bar has the true mean within 1.96 errors in 95% of runs. But the packa
 
 **These aren't worst cases, and no length is safe for every stream.** A rarer pause or a slower signal does as badly in a longer run. A tight target is no protection either: until their first pause, those timings give about 100 ± 0.09 from 512 samples, and their true mean is 105.
 
-So choose a minimum length from what you know of your system, and don't trust `meets` before it. In the table, 65,536 samples hold about 65 pauses, or 650 times the 100 samples that the slow signal takes to fade. Take most care with skewed data, such as latencies and waits, where a few large values make up much of the mean.
+So choose a minimum length from what you know of your system, and don't trust `meets` before it. In the table, 65,536 samples hold about 65 pauses, or 650 times the 100 samples that the slow signal takes to fade. Take most care with skewed data, such as latencies and waits, where a few large values make up much of the mean. With very heavy tails, or drift at every time scale, no minimum is enough.
 
 Bell-shaped streams with one plain correlation (memory 0 to 0.9) do well from the start: 92% to 95% at the first estimate, and 94% to 95% in long runs, where the usual bar managed as little as 37%. A milder signal under noise (memory 0.95, noise 2) gave 89% and 94%.
 
