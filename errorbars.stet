@@ -3,9 +3,12 @@
 
 pub module
 
+part pool
+
 // A panic would cost the caller a long run.
 must only panic explicitly
 
+import ./between { Between }
 import ./ladder { Ladder, counts_are_exact }
 import ./plateau {
   first_plateau_ends_at, inefficiency, min_blocks, min_samples, no_level_is_much_wider,
@@ -13,6 +16,7 @@ import ./plateau {
 }
 import ./scale { Scale }
 import ./target { int_limit, more_samples }
+import ./within { Within }
 
 pub type Level = plateau.Level
 pub type Target = target.Target

@@ -55,18 +55,22 @@ pub fn Ladder.add(edit self, value: F64) {
   @tallies.push(Tally { blocks: 1, mean: block, latest: block })
 }
 
-// Each value is in just one of the blocks that are waiting for a partner. Those were averaged in
-// pairs, so their rounding doesn't build up with the count, as a running mean's does.
 pub fn Ladder.mean(self) -> F64? {
   claim (result is none) == (@count == 0)
 
   if @count == 0 { return none }
+  @total() / F64(@count)
+}
+
+// Each value is in just one of the blocks that are waiting for a partner. Those were averaged in
+// pairs, so their rounding doesn't build up with the count, as a running mean's does.
+pub fn Ladder.total(self) -> F64 {
   var total = 0.0
   for k, tally in @tallies {
     if tally.blocks % 2 == 1 { total += tally.latest.ldexp(k) }
   }
 
-  total / F64(@count)
+  total
 }
 
 // Makes it as if every value so far had been halved this many times.

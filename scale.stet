@@ -8,7 +8,7 @@
 type Exponent = Int where -1023 <= it <= 1100
 
 // The unit is 2^exponent.
-pub type Scale { origin: F64, exponent: Exponent, inverse_unit: F64 }
+pub type Scale { pub readonly origin: F64, exponent: Exponent, inverse_unit: F64 }
 
 pub fn Scale.new(origin: F64) -> Scale {
   Scale { origin, exponent: -1023, inverse_unit: 1.0.ldexp(1023) }
@@ -17,10 +17,21 @@ pub fn Scale.new(origin: F64) -> Scale {
 pub fn Scale.covers(self, sample: F64) -> Bool { (sample * @inverse_unit).abs() < 1.0 }
 
 // Makes the unit larger than the sample, and returns how many times it was doubled.
-pub fn Scale.widen(edit self, sample: F64) -> Size {
-  exponent = max(sample.frexp().1, @exponent)
+pub fn Scale.widen(edit self, sample: F64) -> Size { @raise_to(max(sample.frexp().1, @exponent)) }
+
+// Makes the unit at least as large as the other's, and returns how many times it was doubled.
+pub fn Scale.widen_to(edit self, other: Scale) -> Size { @raise_to(max(other.exponent, @exponent)) }
+
+fn Scale.raise_to(edit self, exponent: Exponent) -> Size {
+  require exponent >= @exponent
+
   @inverse_unit = 1.0.ldexp(-exponent)
   exponent - replace(edit @exponent, exponent)
+}
+
+// Converts a distance from the other's unit to this one.
+pub fn Scale.convert(self, units: F64, other: Scale) -> F64 {
+  units.ldexp(other.exponent - @exponent)
 }
 
 // Each is converted before the subtraction, which could overflow otherwise.
