@@ -4,9 +4,9 @@
 // A summary of one level's completed blocks.
 pub type Tally {
   pub readonly blocks: Size = 0,
-  mean: F64 = 0.0,     // Its rounding builds up, which is too little to matter for `squares`.
-  squares: F64 = 0.0,  // The sum of the blocks' squared distances from the mean.
-  latest: F64 = 0.0,   // While the count is odd, this block is waiting for its partner.
+  mean: F64 = 0.0,  // Its rounding builds up, which is too little to matter for `squares`.
+  pub readonly squares: F64 = 0.0,  // The sum of the blocks' squared distances from the mean.
+  latest: F64 = 0.0,  // While the count is odd, this block is waiting for its partner.
 }
 
 // Adds a block's mean by Welford's method, which never subtracts one large sum from another.

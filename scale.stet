@@ -34,6 +34,10 @@ pub fn Scale.convert(self, units: F64, other: Scale) -> F64 {
   units.ldexp(other.exponent - @exponent)
 }
 
+pub fn Scale.convert_squares(self, squares: F64, other: Scale) -> F64 {
+  squares.ldexp(2 * (other.exponent - @exponent))
+}
+
 // Each is converted before the subtraction, which could overflow otherwise.
 pub fn Scale.offset_of(self, sample: F64) -> F64 {
   sample * @inverse_unit - @origin * @inverse_unit
