@@ -1,4 +1,4 @@
-// Summarizes the means of a pool's runs.
+// Summarizes the means of a pool's runs, and works out the error that their scatter implies.
 
 import ./ladder { Ladder }
 import ./scale { Scale }
@@ -10,7 +10,11 @@ pub type Between {
   pub readonly count: Size = 0,
   scale: Scale = Scale(0.0),
   total: F64 = 0.0,
-  lost: F64 = 0.0,  // What rounding has left out of the total, so that it doesn't build up.
+  lost: F64 = 0.0,     // What rounding has left out of the total, so that it doesn't build up.
+  squares: F64 = 0.0,  // Each run's squared distance from the mean, times its length, summed.
+  // These count the ordered pairs of samples, of which there are count².
+  same_run_pairs: F64 = 0.0,
+  cross_run_pairs: F64 = 0.0,
 }
 
 pub fn Between.new() -> Between { Between {} }
@@ -21,7 +25,16 @@ pub fn Between.add(edit self, ladder: Ladder, scale: Scale) {
   if @runs == 0 { @scale = scale }
   @halve(@scale.widen_to(scale))
   length = F64(ladder.count)
-  @add_to_total(length * @scale.offset_of(scale.origin) + @scale.convert(ladder.total(), scale))
+  before = F64(@count)
+  total = length * @scale.offset_of(scale.origin) + @scale.convert(ladder.total(), scale)
+  if @runs > 0 {
+    distance = total / length - @mean_offset()
+    @squares += distance * distance * (length * before / (length + before))
+  }
+
+  @add_to_total(total)
+  @same_run_pairs += length * length
+  @cross_run_pairs += 2.0 * length * before
   @runs += 1
   @count = Size.of(@count + ladder.count) else panic("a pool's count can't pass 2^56")
 }
@@ -29,6 +42,7 @@ pub fn Between.add(edit self, ladder: Ladder, scale: Scale) {
 fn Between.halve(edit self, times: Size) {
   @total = @total.ldexp(-times)
   @lost = @lost.ldexp(-times)
+  @squares = @squares.ldexp(-2 * times)
 }
 
 // This is Neumaier's compensated sum.
@@ -42,4 +56,23 @@ fn Between.mean_offset(self) -> F64 { (@total + @lost) / F64(@count) }
 
 pub fn Between.mean(self) -> F64? {
   if @count == 0 { none } else { @scale.value_at(@mean_offset()) }
+}
+
+// Returns the error that the mean would have if all the samples were independent, given the sum of
+// their squared distances from their own runs' means.
+pub fn Between.usual_error(self, squares_within: F64, scale: Scale) -> F64 {
+  squares = @scale.convert_squares(squares_within, scale) + @squares
+  @scale.distance((squares / F64(@count - 1) / F64(@count)).sqrt())
+}
+
+// Returns the error of the mean, going by the scatter of the runs' means. What the error within the
+// runs doesn't explain is taken as an offset that each run has, however long it is. So it's only
+// averaged over the runs, and a run that outweighs the others keeps most of its own. This is
+// DerSimonian and Laird's estimate.
+pub fn Between.scatter_error(self, error_within: F64) -> F64 {
+  if @runs < 2 { return 0.0 }
+  within = @scale.units(error_within).powi(2)
+  unexplained = @squares / F64(@count) - F64(@runs - 1) * within
+  variance = within + unexplained * (@same_run_pairs / @cross_run_pairs)
+  if variance > 0.0 { @scale.distance(variance.sqrt()) } else { 0.0 }
 }

@@ -2,6 +2,19 @@
 
 part of errorbars
 
+// Why a pool has no honest error bar yet.
+pub type NoPoolEstimate = too_short | no_variation | still_growing
+
+NoPoolEstimate is Shown {
+  fn text(self) -> Text {
+    match self {
+      :too_short => "{NoEstimate.too_short}"
+      :no_variation => "no run varies within itself, so the error can't be estimated"
+      :still_growing => "{NoEstimate.still_growing}"
+    }
+  }
+}
+
 // A summary of independent runs of one quantity. It doesn't keep the runs themselves.
 pub type Pool { within: Within, between: Between }
 
@@ -40,4 +53,29 @@ pub fn Pool.levels(self) -> List<Level> {
   }
 
   levels
+}
+
+// The test for a plateau takes what chance explains from a level's blocks. So give it the number
+// that one run would need to measure that level as well as the pool does.
+fn Pool.levels_as_one_run(self) -> List<Level> {
+  var levels = @levels()
+  for k in 0..levels.size { levels[k].blocks = @within.tallies[k].freedom() + 1 }
+  levels
+}
+
+// Returns the mean with its standard error, once the error within the runs has leveled off.
+pub fn Pool.estimate(self) -> Estimate fails NoPoolEstimate {
+  if @count() < min_samples { fail :too_short }
+  if not @within.varies() { fail :no_variation }
+  levels = @levels_as_one_run()
+  used = up_to_plateau(levels) else fail :still_growing
+  usual = @between.usual_error(@within.tallies[0].squares, @within.scale)
+  standard_error = max(max(widest_error(used), @between.scatter_error(widest_error(used))), usual)
+  widening = standard_error / usual
+  Estimate {
+    mean: @mean() else panic("a pool with levels has a mean"),
+    standard_error,
+    effective_samples: F64(@count()) / (widening * widening),
+    block_size: used[used.size - 1].block_size,
+  }
 }

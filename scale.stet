@@ -47,6 +47,8 @@ pub fn Scale.value_at(self, offset: F64) -> F64 { @distance(@origin * @inverse_u
 
 pub fn Scale.distance(self, units: F64) -> F64 { units.ldexp(@exponent) }
 
+pub fn Scale.units(self, distance: F64) -> F64 { distance * @inverse_unit }
+
 // A scale holds nothing but three numbers.
 pub proof fn holds_three_numbers(scale: Scale) {
   claim identical(scale, Scale {

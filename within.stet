@@ -17,7 +17,7 @@ pub fn PooledTally.freedom(self) -> Int { @blocks - @runs }
 pub type Within {
   pub readonly count: Size = 0,
   pub readonly tallies: List<PooledTally> = [],
-  scale: Scale = Scale(0.0),  // Only its unit is used.
+  pub readonly scale: Scale = Scale(0.0),  // Only its unit is used.
 }
 
 pub fn Within.new() -> Within { Within {} }
@@ -46,4 +46,9 @@ pub fn Within.standard_error(self, k: Size) -> F64 {
 
   variance = @tallies[k].squares / F64(@tallies[k].freedom())
   @scale.distance((variance / F64(@count >> k)).sqrt())
+}
+
+// Returns true if any run varies within itself. That can show before any level has enough blocks.
+pub fn Within.varies(self) -> Bool {
+  @tallies.first() is some(tally) and tally.freedom() >= 1 and @standard_error(0) > 0.0
 }

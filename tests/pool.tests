@@ -141,3 +141,108 @@ test "a huge run that never varies doesn't hide the error within a tiny one" {
   error = pool_of(each(runs, runs.reversed())).levels()[0].standard_error
   expect is_close(error, run_of(tiny).levels()[0].standard_error / 2.0)
 }
+
+fn alternating(center: F64) -> List<F64> {
+  List.filled_by(1024, i => if i % 2 == 0 { center - 1.0 } else { center + 1.0 })
+}
+
+fn lows_and_highs(lows: Size, highs: Size) -> List<List<F64>> {
+  List.filled(lows, alternating(10.0)) + List.filled(highs, alternating(20.0))
+}
+
+fn ramps() -> List<List<F64>> { List.filled(40, List.filled_by(1024, i => F64(i))) }
+
+test "a pool needs 512 samples in all for an estimate" {
+  runs = List.filled_by(8, seed => correlated(seed, 64, 0.0))
+  expect Pool().estimate() fails :too_short
+  expect pool_of([List.filled(511, 5.0)]).estimate() fails :too_short
+  expect pool_of(runs[1..] + [correlated(0, 63, 0.0)]).estimate() fails :too_short
+  expect pool_of(runs).estimate() succeeds
+}
+
+test "a pool has no variation unless a run varies within itself" {
+  pool = pool_of([List.filled(600, 5.0), List.filled(600, 7.0)])
+  expect pool.mean() == 6.0 and pool.estimate() fails :no_variation
+  singles = List.filled_by(600, i => List.filled(1, F64(i)))
+  expect pool_of(singles).estimate() fails :no_variation
+
+  // This varies, though it has no level to show it.
+  pair: List<F64> = [1.0, 2.0]
+  expect pool_of(singles + [pair]).estimate() fails :still_growing
+}
+
+test "runs that share a trend are still growing, although their means are equal" {
+  expect pool_of(ramps()).estimate() fails :still_growing
+}
+
+test "runs with equal means get the plateau's error" {
+  estimate = pool_of(lows_and_highs(2, 0)).estimate()
+  expect estimate.mean == 10.0 and estimate.standard_error.is_near(0.0221, 0.00005)
+  expect estimate.effective_samples.is_near(2047.0, 0.01) and estimate.block_size == 4
+}
+
+test "32 runs get the scatter of their means, at any scale" {
+  factor = each(1.0, 1e200, 1e-200)
+  runs = lows_and_highs(16, 16).map(samples => samples.map(sample => sample * factor))
+  estimate = pool_of(runs).estimate()
+  expect is_close(estimate.mean, 15.0 * factor)
+  expect (estimate.standard_error / factor).is_near(0.8980, 0.00005)
+  expect estimate.effective_samples.is_near(32.2, 0.05)
+}
+
+fn plain_usual_error(runs: [List<F64>]) -> F64 {
+  all = runs.flat_map(samples => samples)
+  (plain_squares(all) / F64(all.size - 1) / F64(all.size)).sqrt()
+}
+
+// Each run of a bell-shaped stream is shifted by its own offset, which has this deviation.
+fn shifted_runs(seed: Int, lengths: [Int], deviation: F64) -> List<List<F64>> {
+  offsets = correlated(seed, lengths.size, 0.0)
+  List.filled_by(lengths.size, i => {
+    correlated(seed + 1 + i, lengths[i], 0.5).map(sample => sample + deviation * offsets[i])
+  })
+}
+
+type RunCount = Int where 1 <= it <= 40
+
+test "for equal lengths, the bar is the widest of three" (seed: u32, count: RunCount, n: Length) {
+  runs = shifted_runs(seed, List.filled(count, n), each(0.0, 0.05, 0.5))
+  estimate = pool_of(runs).estimate() catch _ { return }
+  levels = plain_levels(runs).filter(level => level.block_size <= estimate.block_size)
+  usual = plain_usual_error(runs)
+  var errors = levels.map(level => level.standard_error) + [usual]
+  if count > 1 {
+    errors.push((plain_squares(runs.map(run => plain_mean(run))) / F64(count * (count - 1))).sqrt())
+  }
+
+  widest = errors.max() else panic("there's a usual error")
+  expect is_close(estimate.standard_error, widest)
+  expect is_close(estimate.effective_samples, F64(count * n) * (usual / widest).powi(2))
+}
+
+test "the bar is never narrower than the usual one of all the samples" (seed: u32, shapes: Shapes) {
+  runs = runs_of(seed, shapes) + lows_and_highs(32, 0)
+  estimate = pool_of(runs).estimate() catch _ { return }
+  expect estimate.standard_error >= plain_usual_error(runs) * (1.0 - 1e-9)
+}
+
+test "a run that outweighs the rest keeps its share of their scatter" {
+  // The long run has half of the samples, so the mean has half of its offset.
+  long = List.filled(32, alternating(15.0)).flat_map(samples => samples)
+  estimate = pool_of(lows_and_highs(16, 16) + [long]).estimate()
+  expect estimate.standard_error.is_near(5.0 / 2.0, 0.5)
+}
+
+test "a small scatter around a large value keeps its digits" {
+  // Floats near 1e15 are an eighth apart, which is more than these runs' means are.
+  runs =
+    shifted_runs(1, List.filled(32, 1000), 0.1).map(run => run.map(x => (x * 8.0).round() / 8.0))
+  estimate = pool_of(runs.map(samples => samples.map(sample => 1e15 + sample))).estimate()
+  expect is_close(estimate.standard_error, pool_of(runs).estimate().standard_error)
+}
+
+test "the largest floats don't overflow" {
+  largest = F64.max_value()
+  runs = lows_and_highs(16, 16).map(run => run.map(sample => (sample - 15.0) / 6.0 * largest))
+  expect (pool_of(runs).estimate().standard_error / largest).is_near(0.8980 / 6.0, 0.00001)
+}
