@@ -1,6 +1,7 @@
 // Summarizes the means of a pool's runs, and works out the error that their scatter implies.
 
 import ./ladder { Ladder }
+import ./plateau { Level, widest_error }
 import ./scale { Scale }
 
 // Each mean is measured from the pool's first sample without being rounded to a float of its own,
@@ -75,4 +76,22 @@ pub fn Between.scatter_error(self, error_within: F64) -> F64 {
   unexplained = @squares / F64(@count) - F64(@runs - 1) * within
   variance = within + unexplained * (@same_run_pairs / @cross_run_pairs)
   if variance > 0.0 { @scale.distance(variance.sqrt()) } else { 0.0 }
+}
+
+// Returns the error that the scatter of the runs' means implies, if they're all of one steady
+// stream. For equal lengths, it's their standard deviation over the square root of their number.
+pub fn Between.steady_error(self) -> F64 {
+  require @runs >= 2
+
+  @scale.distance((@squares / F64(@runs - 1) / F64(@count)).sqrt())
+}
+
+// Returns true if the runs' means scatter more than the plateau's error explains. That error can be
+// 6% too narrow, and both errors are uncertain, so 2.5 standard deviations are allowed on top.
+pub fn Between.disagrees_with(self, plateau: [Level]) -> Bool {
+  require not plateau.is_empty()
+
+  if @runs < 2 { return false }
+  deviation = (0.5 / F64(@runs - 1) + 0.5 / F64(plateau[plateau.size - 1].blocks - 1)).sqrt()
+  @steady_error() / widest_error(plateau) > 1.06 + 2.5 * deviation
 }

@@ -2,8 +2,24 @@
 
 part of errorbars
 
+// With fewer runs, their scatter is too uncertain to stand as the error.
+const min_runs = 32
+
+// A run's position counts from 0, in the order that the runs were added, including empty ones.
+pub data RunMean { position: Size, mean: F64 }
+
+// The runs with the lowest and highest means, and the earliest of each on a tie.
+pub data Extremes { lowest: RunMean, highest: RunMean }
+
+fn Extremes.including(self, run: RunMean) -> Extremes {
+  Extremes {
+    lowest: if run.mean < @lowest.mean { run } else { @lowest },
+    highest: if run.mean > @highest.mean { run } else { @highest },
+  }
+}
+
 // Why a pool has no honest error bar yet.
-pub type NoPoolEstimate = too_short | no_variation | still_growing
+pub type NoPoolEstimate = too_short | no_variation | still_growing | disagreeing(Extremes)
 
 NoPoolEstimate is Shown {
   fn text(self) -> Text {
@@ -11,18 +27,27 @@ NoPoolEstimate is Shown {
       :too_short => "{NoEstimate.too_short}"
       :no_variation => "no run varies within itself, so the error can't be estimated"
       :still_growing => "{NoEstimate.still_growing}"
+      :disagreeing(Extremes { lowest, highest }) => {
+        "the runs disagree: their means go from {lowest.mean} at position {lowest.position} "
+          + "to {highest.mean} at position {highest.position}"
+      }
     }
   }
 }
 
 // A summary of independent runs of one quantity. It doesn't keep the runs themselves.
-pub type Pool { within: Within, between: Between }
+pub type Pool { within: Within, between: Between, next_position: Size, extremes: Extremes? }
 
-pub fn Pool.new() -> Pool { Pool { within: Within(), between: Between() } }
+pub fn Pool.new() -> Pool {
+  Pool { within: Within(), between: Between(), next_position: 0, extremes: none }
+}
 
 // Adds a run as it stands. Add each run once, since a longer copy of it isn't independent of it.
 pub fn Pool.add(edit self, run: Run) {
-  if run.count() == 0 { return }
+  position = @next_position
+  @next_position += 1
+  added = RunMean { position, mean: run.mean() else return }
+  @extremes = (@extremes else Extremes { lowest: added, highest: added }).including(added)
   @between.add(run.ladder, run.scale)
   @within.add(run.ladder, run.scale)
 }
@@ -63,12 +88,17 @@ fn Pool.levels_as_one_run(self) -> List<Level> {
   levels
 }
 
-// Returns the mean with its standard error, once the error within the runs has leveled off.
+// Returns the mean with its standard error, once the error within the runs has leveled off. If the
+// runs disagree, it takes 32 of them.
 pub fn Pool.estimate(self) -> Estimate fails NoPoolEstimate {
   if @count() < min_samples { fail :too_short }
   if not @within.varies() { fail :no_variation }
   levels = @levels_as_one_run()
   used = up_to_plateau(levels) else fail :still_growing
+  if @run_count() < min_runs and @between.disagrees_with(used) {
+    fail :disagreeing(@extremes else panic("a pool with levels has a run"))
+  }
+
   usual = @between.usual_error(@within.tallies[0].squares, @within.scale)
   standard_error = max(max(widest_error(used), @between.scatter_error(widest_error(used))), usual)
   widening = standard_error / usual

@@ -1,4 +1,5 @@
-import errorbars { Level, Pool, Run }
+import errorbars { Extremes, Level, NoPoolEstimate, Pool, Run, RunMean }
+import random
 import sim
 import ../streams { correlated }
 
@@ -245,4 +246,80 @@ test "the largest floats don't overflow" {
   largest = F64.max_value()
   runs = lows_and_highs(16, 16).map(run => run.map(sample => (sample - 15.0) / 6.0 * largest))
   expect (pool_of(runs).estimate().standard_error / largest).is_near(0.8980 / 6.0, 0.00001)
+}
+
+fn extremes(lowest: (Size, F64), highest: (Size, F64)) -> Extremes {
+  Extremes {
+    lowest: RunMean { position: lowest.0, mean: lowest.1 },
+    highest: RunMean { position: highest.0, mean: highest.1 },
+  }
+}
+
+fn low_empty_high_low() -> Pool {
+  pool_of([alternating(10.0), [], alternating(20.0), alternating(10.0)])
+}
+
+test "a small pool that disagrees names its lowest and highest runs" {
+  pool = low_empty_high_low()
+  expect pool.mean() is some(mean) and mean.is_near(13.33, 0.005)
+  expect pool.estimate() fails :disagreeing(named) and named == extremes((0, 10.0), (2, 20.0))
+}
+
+test "31 runs are too few to measure their scatter, and empty ones don't count" {
+  pool = pool_of(List.filled(2, List<F64>()) + lows_and_highs(16, 15))
+  expect pool.estimate() fails :disagreeing(named) and named == extremes((2, 10.0), (18, 20.0))
+}
+
+test "two runs disagree from about 2.8 times the plateau's error" {
+  // The error is 0.0221, and the scatter implies half the difference.
+  expect pool_of([alternating(10.0), alternating(10.125)]).estimate().standard_error == 0.0625
+  expect pool_of([alternating(10.0), alternating(10.126)]).estimate() fails :disagreeing(_)
+}
+
+test "one stuck run among good ones is named" {
+  stuck = each(3.0, 1e300)
+  runs = shifted_runs(1, List.filled(9, 1000), 0.0) + [List.filled(1000, stuck)]
+  expect pool_of(runs).estimate() fails :disagreeing(Extremes { highest, .. })
+    and highest == RunMean { position: 9, mean: stuck }
+}
+
+test "the other reasons come before disagreement" {
+  expect pool_of([alternating(10.0), alternating(20.0)].map(run => copy run[..255]))
+    .estimate() fails :too_short
+  expect pool_of([ramps()[0], ramps()[0].map(x => x + 1e6)]).estimate() fails :still_growing
+}
+
+test "a pool's refusals can be shown" {
+  expect "{NoPoolEstimate.too_short}" == "it takes at least 512 samples to see the error level off"
+  expect "{NoPoolEstimate.no_variation}"
+    == "no run varies within itself, so the error can't be estimated"
+  expect "{NoPoolEstimate.still_growing}" == "the error estimate hasn't leveled off yet"
+  expect "{NoPoolEstimate.disagreeing(extremes((0, 10.0), (2, 20.5)))}"
+    == "the runs disagree: their means go from 10 at position 0 to 20.5 at position 2"
+}
+
+type Lengths = List<Length> where it.size <= 40
+
+test "the order of the runs changes only positions and rounding" (seed: u32, lengths: Lengths) {
+  runs = shifted_runs(seed, lengths, each(0.0, 0.5))
+  var shuffled = copy runs, rng = random.new(seed)
+  rng.shuffle(edit shuffled)
+  pool = pool_of(runs)
+  other = pool_of(shuffled)
+  expect other.block_counts() == pool.block_counts()
+  expect_same_levels(other.levels(), pool.levels())
+  estimate = pool.estimate() catch reason {
+    if reason is :disagreeing(Extremes { lowest, highest }) {
+      expect other.estimate() fails :disagreeing(named)
+        and shuffled[named.lowest.position] == runs[lowest.position]
+        and shuffled[named.highest.position] == runs[highest.position]
+    } else {
+      expect other.estimate() fails same and same == reason
+    }
+
+    return
+  }
+
+  expect other.estimate().mean.is_near(estimate.mean, 1e-12)
+  expect is_close(other.estimate().standard_error, estimate.standard_error)
 }
