@@ -35,6 +35,15 @@ NoPoolEstimate is Shown {
   }
 }
 
+// How far a pool is from a target. Samples are to be spread over the runs that it already has.
+pub type PoolForecast =
+  | met(Estimate)
+  | needs(Int)  // The error has leveled off, and about this many more samples will meet the target.
+  | needs_runs(Int)  // The runs disagree, which longer ones won't cure. Add this many more runs.
+  | unsettled(Int)  // It hasn't leveled off. Add this many samples, and ask again.
+  | no_variation  // No run varies within itself, so there's nothing to forecast from.
+  | out_of_reach  // As things stand, it would take more samples or runs than an Int can count.
+
 // A summary of independent runs of one quantity. It doesn't keep the runs themselves.
 pub type Pool { within: Within, between: Between, next_position: Size, extremes: Extremes? }
 
@@ -88,6 +97,12 @@ fn Pool.levels_as_one_run(self) -> List<Level> {
   levels
 }
 
+// Until the error has leveled off, there's nothing to judge the runs' scatter by.
+fn Pool.runs_disagree(self) -> Bool {
+  levels = @levels_as_one_run()
+  up_to_plateau(levels) is some(used) and @between.disagrees_with(used)
+}
+
 // Returns the mean with its standard error, once the error within the runs has leveled off. If the
 // runs disagree, it takes 32 of them.
 pub fn Pool.estimate(self) -> Estimate fails NoPoolEstimate {
@@ -95,7 +110,7 @@ pub fn Pool.estimate(self) -> Estimate fails NoPoolEstimate {
   if not @within.varies() { fail :no_variation }
   levels = @levels_as_one_run()
   used = up_to_plateau(levels) else fail :still_growing
-  if @run_count() < min_runs and @between.disagrees_with(used) {
+  if @run_count() < min_runs and @runs_disagree() {
     fail :disagreeing(@extremes else panic("a pool with levels has a run"))
   }
 
@@ -109,3 +124,34 @@ pub fn Pool.estimate(self) -> Estimate fails NoPoolEstimate {
     block_size: used[used.size - 1].block_size,
   }
 }
+
+// Says whether the pool meets the target, and if not, how many more samples or runs it needs.
+pub fn Pool.forecast(self, goal: Target) -> PoolForecast {
+  estimate = @estimate() catch reason { return @forecast_without_estimate(goal, reason) }
+  allowed = goal.allowed_error(estimate.mean)
+  if estimate.standard_error <= allowed { return :met(estimate) }
+  if @runs_disagree() {
+    // Each run is then one sample of their scatter.
+    more = more_samples(@run_count(), estimate.standard_error, allowed, fewest: 1)
+    return :needs_runs(more else return :out_of_reach)
+  }
+
+  more = more_samples(@count(), estimate.standard_error, allowed, fewest: 1)
+  :needs(more else return :out_of_reach)
+}
+
+fn Pool.forecast_without_estimate(self, goal: Target, reason: NoPoolEstimate) -> PoolForecast {
+  match reason {
+    :too_short => :unsettled(min_samples - @count())
+    :no_variation => :no_variation
+    :still_growing => {
+      allowed = goal.allowed_error(@mean() else panic("a pool that varies has a mean"))
+      more = more_samples(@count(), widest_error(@levels()), allowed, fewest: @count())
+      :unsettled(more else return :out_of_reach)
+    }
+    :disagreeing(_) => :needs_runs(min_runs - @run_count())
+  }
+}
+
+// Returns true if the pool has an estimate, and its error is within the target.
+pub fn Pool.meets(self, goal: Target) -> Bool { @forecast(goal) is :met(_) }

@@ -1,4 +1,4 @@
-import errorbars { Extremes, Level, NoPoolEstimate, Pool, Run, RunMean }
+import errorbars { Extremes, Level, NoPoolEstimate, Pool, Run, RunMean, Target }
 import random
 import sim
 import ../streams { correlated }
@@ -322,4 +322,95 @@ test "the order of the runs changes only positions and rounding" (seed: u32, len
 
   expect other.estimate().mean.is_near(estimate.mean, 1e-12)
   expect is_close(other.estimate().standard_error, estimate.standard_error)
+}
+
+test "a pool that's too short asks for the rest of 512 samples" {
+  expect Pool().forecast(:absolute(1.0)) == :unsettled(512)
+  pool = pool_of([[1.0, 2.0, 3.0], [], [10.0, 20.0, 30.0, 40.0, 50.0]])
+  expect pool.estimate() fails :too_short
+  expect pool.forecast(:absolute(1.0)) == :unsettled(504)
+}
+
+test "runs that agree are asked for samples" {
+  pool = pool_of(lows_and_highs(2, 0))
+  expect pool.meets(:absolute(0.03)) and pool.meets(:relative(0.003))
+  expect pool.forecast(:absolute(0.01)) == :needs(7962)
+  expect pool_of(lows_and_highs(32, 0)).forecast(:absolute(0.001)) is :needs(_)
+}
+
+test "a small pool that disagrees meets no target, and asks for the rest of 32 runs" {
+  goal = Target.absolute(each(1000.0, F64.max_value(), 1e-300))
+  expect not low_empty_high_low().meets(goal)
+  expect low_empty_high_low().forecast(goal) == :needs_runs(29)
+  expect pool_of(lows_and_highs(16, 15)).forecast(goal) == :needs_runs(1)
+}
+
+test "32 runs that disagree can meet a target, and otherwise ask for more runs" {
+  pool = pool_of(lows_and_highs(16, 16))
+  estimate = pool.estimate()
+  expect pool.meets(:absolute(1.0))
+  expect pool.forecast(:absolute(0.5)) == :needs_runs(72)
+  expect pool.forecast(:absolute(estimate.standard_error)) == :met(estimate)
+  expect pool.forecast(:absolute(estimate.standard_error.nextafter(0.0))) == :needs_runs(1)
+  expect pool.forecast(:absolute(1e-300)) == :out_of_reach
+}
+
+test "a pool meets no target before its error levels off" {
+  growing = pool_of(ramps())
+  expect not growing.meets(:absolute(F64.max_value()))
+  expect growing.forecast(:absolute(1000.0)) == :unsettled(40_960)
+  widest = growing.levels()[9].standard_error
+  expect growing.forecast(:absolute(widest / 2.0)) == :unsettled(3 * 40_960)
+  constants = pool_of([List.filled(600, 5.0), List.filled(600, 7.0)])
+  expect constants.forecast(:absolute(1000.0)) == :no_variation
+}
+
+fn expect_answers_as_its_run(samples: [F64]) {
+  run = run_of(samples)
+  pool = pool_of([[], copy samples, []])
+  expect pool.count() == run.count() and pool.mean() == run.mean()
+  expect pool.block_counts() == run.block_counts() and pool.levels() == run.levels()
+  expect (pool.estimate().text() catch reason {
+    "{reason is :too_short} {reason is :no_variation}"
+  }) == (run.estimate().text() catch reason { "{reason is :too_short} {reason is :no_variation}" })
+
+  for size in [F64.max_value(), 1.0, 0.01, 1e-300] {
+    for goal in [Target.absolute(size), Target.relative(size)] {
+      expect pool.meets(goal) == run.meets(goal)
+      forecast = pool.forecast(goal)
+      match run.forecast(goal) {
+        :met(estimate) => expect forecast == :met(estimate)
+        :needs(more) => expect forecast == :needs(more)
+        :unsettled(more) => expect forecast == :unsettled(more)
+        :no_variation => expect forecast == :no_variation
+        :out_of_reach => expect forecast == :out_of_reach
+      }
+    }
+  }
+}
+
+test "a pool of one run gives exactly its answers" (seed: u32, length: Length, memory: u8) {
+  (center, size) = each((0.0, 1.0), (1e15, 1.0), (0.0, 1e300), (0.0, 1e-322), (0.1, 0.0))
+  samples = correlated(seed, 5 * length, F64(memory) / 128.0 - 1.0)
+  expect_answers_as_its_run(samples.map(sample => center + size * sample))
+}
+
+test "a pool of one run of any finite samples gives its answers" (values: [F64], repeats: u8) {
+  finite = values.filter(value => value.is_finite())
+  expect_answers_as_its_run(List.filled(repeats, finite).flat_map(samples => samples))
+}
+
+test "any finite runs give a bar that's a number, or a reason" (values: [List<F64>], repeats: u8) {
+  var pool = Pool()
+  for samples in values {
+    finite = samples.filter(value => value.is_finite())
+    run = run_of(List.filled(repeats, finite).flat_map(part => part))
+    for _ in 0..32 { pool.add(run) }
+  }
+
+  expect pool.levels().all(level => level.standard_error.is_finite())
+  expect pool.forecast(:absolute(1.0)) is not :needs(0) | :needs_runs(0) | :unsettled(0)
+  estimate = pool.estimate() catch _ { return }
+  expect estimate.mean.is_finite() and estimate.standard_error > 0.0
+  expect 0.0 <= estimate.effective_samples <= F64(pool.count())
 }
