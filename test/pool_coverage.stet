@@ -1,0 +1,95 @@
+// Checks that a pool's bar is honest, and that runs of one steady stream seldom disagree, on
+// streams whose true mean is 0.
+import errorbars { Pool, Run }
+import random { Rng }
+
+const trials = 1000
+
+// Runs of a bell-shaped stream of size 1, which keeps the fraction `memory` of its previous value.
+// Each is shifted by its own bell-shaped offset.
+data Setup {
+  runs: Size,
+  length: Size = 1000,
+  long_run: Size = 0,  // If this isn't 0, it's the length of one of the runs.
+  memory: F64 = 0.5,
+  offset: F64 = 0.0,
+}
+
+fn Setup.pool(self, edit rng: Rng) -> Pool {
+  var pool = Pool()
+  for i in 0..@runs {
+    offset = @offset * rng.normal()
+    length = if i == 0 and @long_run > 0 { @long_run } else { @length }
+    var run = Run(), state = rng.normal()
+    for _ in 0..length {
+      state = @memory * state + (1.0 - @memory * @memory).sqrt() * rng.normal()
+      run.add(offset + state) catch e { panic("{e}") }
+    }
+
+    pool.add(run)
+  }
+
+  pool
+}
+
+// These are percentages of the trials, except that `covered` is one of those that were answered.
+// `width` is the typical bar over the real scatter of the mean, each as a root mean square.
+data Score { answered: F64, disagreed: F64, covered: F64, width: F64 }
+
+// Prints how the pools did, and returns that.
+fn score(setup: Setup) -> Score {
+  var answered = 0.0, disagreed = 0.0, covered = 0.0, bars = 0.0, misses = 0.0
+  for trial in 0..trials {
+    var rng = random.stream(1, trial)
+    pool = setup.pool(edit rng)
+    if pool.forecast(:absolute(1e-6)) is :needs_runs(_) { disagreed += 1.0 }
+    estimate = pool.estimate() catch _ { continue }
+    answered += 1.0
+    if estimate.mean.abs() <= 1.96 * estimate.standard_error { covered += 1.0 }
+    bars += estimate.standard_error.powi(2)
+    misses += estimate.mean.powi(2)
+  }
+
+  measured = Score {
+    answered: 100.0 * answered / F64(trials),
+    disagreed: 100.0 * disagreed / F64(trials),
+    covered: (100.0 * covered / answered).round_to(1),
+    width: (bars / misses).sqrt().round_to(2),
+  }
+
+  Console.print("{setup}: {measured}")
+  measured
+}
+
+// Of pools of one steady stream, at most one in a hundred may disagree.
+fn is_steady(setup: Setup) -> Bool {
+  Score { answered, disagreed, covered, width } = score(setup)
+  answered >= 90.0 and disagreed <= 1.0 and 92.0 <= covered <= 99.0 and 0.9 <= width <= 1.3
+}
+
+fn covers_offsets(setup: Setup) -> Bool {
+  Score { answered, covered, width, .. } = score(setup)
+  answered >= 90.0 and covered >= 90.0 and width.is_near(1.0, 0.2)
+}
+
+fn main() -> u8 {
+  var results = [2, 4, 20, 100].map(runs => is_steady(Setup { runs }))
+
+  // The plateau's error is least certain in the smallest pools.
+  for runs in [2, 8, 31] {
+    results.push(is_steady(Setup { runs, length: 512 / runs + 1, memory: 0.0 }))
+  }
+
+  // With many runs, chance explains so little that a slightly narrow plateau would show. It
+  // also makes the test for a plateau stricter, so fewer of these get an estimate.
+  many = score(Setup { runs: 1000, length: 400 })
+  results.push(many.answered >= 75.0 and many.disagreed <= 1.0 and 92.0 <= many.covered <= 99.0)
+
+  results.push(score(Setup { runs: 8, offset: 0.5 }).disagreed >= 90.0)
+  results.push(covers_offsets(Setup { runs: 40, offset: 0.5 }))
+  results.push(covers_offsets(Setup { runs: 40, long_run: 50_000, offset: 0.5 }))
+
+  // This offset is too mild to be seen as disagreement in most pools, but it's most of the error.
+  results.push(covers_offsets(Setup { runs: 40, long_run: 50_000, offset: 0.03 }))
+  if results.has(false) { 1 } else { 0 }
+}
