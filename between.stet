@@ -3,6 +3,7 @@
 import ./ladder { Ladder }
 import ./plateau { Level, widest_error }
 import ./scale { Scale }
+import ./within { Shares }
 
 // Each mean is measured from the pool's first sample without being rounded to a float of its own,
 // which keeps the digits of a small scatter around a large value.
@@ -70,11 +71,11 @@ pub fn Between.usual_error(self, squares_within: F64, scale: Scale) -> F64 {
 // runs doesn't explain is taken as an offset that each run has, however long it is. So it's only
 // averaged over the runs, and a run that outweighs the others keeps most of its own. This is
 // DerSimonian and Laird's estimate.
-pub fn Between.scatter_error(self, error_within: F64) -> F64 {
+pub fn Between.scatter_error(self, error_within: F64, shares: Shares) -> F64 {
   if @runs < 2 { return 0.0 }
   within = @scale.units(error_within).powi(2)
-  unexplained = @squares / F64(@count) - F64(@runs - 1) * within
-  variance = within + unexplained * (@same_run_pairs / @cross_run_pairs)
+  unexplained = @squares / F64(@count) - (shares.total - shares.mean_by_length) * within
+  variance = shares.mean_by_length * within + unexplained * (@same_run_pairs / @cross_run_pairs)
   if variance > 0.0 { @scale.distance(variance.sqrt()) } else { 0.0 }
 }
 

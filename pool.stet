@@ -115,7 +115,8 @@ pub fn Pool.estimate(self) -> Estimate fails NoPoolEstimate {
   }
 
   usual = @between.usual_error(@within.tallies[0].squares, @within.scale)
-  standard_error = max(max(widest_error(used), @between.scatter_error(widest_error(used))), usual)
+  scatter = @between.scatter_error(widest_error(used), @within.shares_of(used))
+  standard_error = max(max(widest_error(used), scatter), usual)
   widening = standard_error / usual
   Estimate {
     mean: @mean() else panic("a pool with levels has a mean"),

@@ -2,6 +2,7 @@
 // differences between runs don't show here.
 
 import ./ladder { Ladder }
+import ./plateau { Level, widest_error }
 import ./scale { Scale }
 
 // A summary of one level's completed blocks, in all the runs.
@@ -9,6 +10,9 @@ pub data PooledTally {
   blocks: Size = 0,
   runs: Size = 0,  // Only those that have a block here are counted.
   squares: F64 = 0.0,
+  // These are sums over the runs for which this is the top level.
+  lengths: F64 = 0.0,
+  squared_lengths: F64 = 0.0,
 }
 
 // Returns the degrees of freedom. Each run's own mean uses up one of its blocks.
@@ -36,6 +40,10 @@ pub fn Within.add(edit self, ladder: Ladder, scale: Scale) {
     pooled.runs += 1
     pooled.squares += @scale.convert_squares(tally.squares, scale)
   }
+
+  edit top = @tallies[ladder.tallies.size - 1]
+  top.lengths += F64(ladder.count)
+  top.squared_lengths += F64(ladder.count).powi(2)
 }
 
 // Returns the standard error that the mean would have if level k's blocks were independent. It goes
@@ -51,4 +59,28 @@ pub fn Within.standard_error(self, k: Size) -> F64 {
 // Returns true if any run varies within itself. That can show before any level has enough blocks.
 pub fn Within.varies(self) -> Bool {
   @tallies.first() is some(tally) and tally.freedom() >= 1 and @standard_error(0) > 0.0
+}
+
+// A run that's shorter than the plateau's blocks has only felt part of the correlation, so its mean
+// scatters less than the plateau's error implies. Each run has a share of that variance, up to 1.
+pub data Shares { total: F64 = 0.0, mean_by_length: F64 = 0.0 }
+
+// A run's share is read off a straight line between the levels on either side of its length.
+pub fn Within.shares_of(self, plateau: [Level]) -> Shares {
+  var shares = Shares {}
+  for k, tally in @tallies {
+    runs = F64(tally.runs - (@tallies.get(k + 1)?.runs else 0))
+    share = share_at(plateau, k)
+    rise = share_at(plateau, k + 1) - share
+    shares.total += share * runs + rise * (tally.lengths.ldexp(-k) - runs)
+    by_length = share * tally.lengths + rise * (tally.squared_lengths.ldexp(-k) - tally.lengths)
+    shares.mean_by_length += by_length / F64(@count)
+  }
+
+  shares
+}
+
+fn share_at(plateau: [Level], k: Size) -> F64 {
+  if k >= plateau.size { return 1.0 }
+  (widest_error(plateau[..k + 1]) / widest_error(plateau)).powi(2)
 }

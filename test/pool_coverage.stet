@@ -91,5 +91,12 @@ fn main() -> u8 {
 
   // This offset is too mild to be seen as disagreement in most pools, but it's most of the error.
   results.push(covers_offsets(Setup { runs: 40, long_run: 50_000, offset: 0.03 }))
+
+  // These short runs scatter less than the plateau's error implies, even with their offsets.
+  for length in [10, 15] {
+    setup = Setup { runs: 100, length, long_run: 50_000, memory: 0.9, offset: 0.5 }
+    results.push(covers_offsets(setup))
+  }
+
   if results.has(false) { 1 } else { 0 }
 }

@@ -54,7 +54,7 @@ test "rounding doesn't build up in the mean of many runs" {
 test "a pool takes memory only for the binary digits of its longest run" {
   runs = [1000, 0, 1, 512, 1023].map(count => run_of(correlated(count, count, 0.5)))
   var pool = Pool()
-  expect sim.bytes_allocated(() => pool.add(runs[0])) <= 4 * 32 * 10
+  expect sim.bytes_allocated(() => pool.add(runs[0])) <= 4 * 40 * 10
   allocated = sim.bytes_allocated(() => {
     for i in 0..10_000 { pool.add(runs[i % 5]) }
   })
@@ -221,6 +221,46 @@ test "for equal lengths, the bar is the widest of three" (seed: u32, count: RunC
   expect is_close(estimate.effective_samples, F64(count * n) * (usual / widest).powi(2))
 }
 
+// Returns the variance that the levels give to the mean of one run of this length.
+fn plain_variance(levels: [Level], count: Size, length: Size) -> F64 {
+  var k = 0
+  while 2 << k <= length { k += 1 }
+  [below, above] = [k + 1, k + 2].map(end => {
+    levels.first_items(end).map(level => level.standard_error).max() else panic("there are levels")
+  }) else panic("there are two")
+
+  toward_above = F64(length) / F64(1 << k) - 1.0
+  ((1.0 - toward_above) * below * below + toward_above * above * above) * F64(count) / F64(length)
+}
+
+// Finds the variance of the runs' offsets that would give the scatter that their means have.
+fn plain_scatter_error(runs: [List<F64>], levels: [Level]) -> F64 {
+  all = runs.flat_map(samples => samples)
+  center = plain_mean(all)
+  var unexplained = 0.0, per_offset = 0.0, own = 0.0, kept = 0.0
+  for run in runs.filter(run => not run.is_empty()) {
+    weight = F64(run.size) / F64(all.size)
+    variance = plain_variance(levels, all.size, run.size)
+    unexplained += weight * ((plain_mean(run) - center).powi(2) - (1.0 - weight) * variance)
+    per_offset += weight * (1.0 - weight)
+    own += weight * weight * variance
+    kept += weight * weight
+  }
+
+  if per_offset == 0.0 { 0.0 } else { max(own + kept * unexplained / per_offset, 0.0).sqrt() }
+}
+
+type Lengths = List<Length> where it.size <= 40
+
+test "for any lengths, the bar agrees with the model" (seed: u32, lengths: Lengths) {
+  runs = shifted_runs(seed, [each(1000, 8000)] + copy lengths, each(0.0, 0.05, 0.5))
+  estimate = pool_of(runs).estimate() catch _ { return }
+  levels = plain_levels(runs).filter(level => level.block_size <= estimate.block_size)
+  errors = levels.map(level => level.standard_error)
+    + [plain_usual_error(runs), plain_scatter_error(runs, levels)]
+  expect errors.max() is some(widest) and is_close(estimate.standard_error, widest)
+}
+
 test "the bar is never narrower than the usual one of all the samples" (seed: u32, shapes: Shapes) {
   runs = runs_of(seed, shapes) + lows_and_highs(32, 0)
   estimate = pool_of(runs).estimate() catch _ { return }
@@ -297,8 +337,6 @@ test "a pool's refusals can be shown" {
   expect "{NoPoolEstimate.disagreeing(extremes((0, 10.0), (2, 20.5)))}"
     == "the runs disagree: their means go from 10 at position 0 to 20.5 at position 2"
 }
-
-type Lengths = List<Length> where it.size <= 40
 
 test "the order of the runs changes only positions and rounding" (seed: u32, lengths: Lengths) {
   runs = shifted_runs(seed, lengths, each(0.0, 0.5))
