@@ -96,3 +96,17 @@ pub fn Between.disagrees_with(self, plateau: [Level]) -> Bool {
   deviation = (0.5 / F64(@runs - 1) + 0.5 / F64(plateau[plateau.size - 1].blocks - 1)).sqrt()
   @steady_error() / widest_error(plateau) > 1.06 + 2.5 * deviation
 }
+
+// It holds nothing but its scale and seven numbers, however many runs there are.
+pub proof fn holds_seven_numbers(between: Between) {
+  claim identical(between, Between {
+    runs: between.runs,
+    count: between.count,
+    scale: between.scale,
+    total: between.total,
+    lost: between.lost,
+    squares: between.squares,
+    same_run_pairs: between.same_run_pairs,
+    cross_run_pairs: between.cross_run_pairs,
+  })
+}

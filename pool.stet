@@ -46,13 +46,52 @@ pub type PoolForecast =
 
 // A summary of independent runs of one quantity. It doesn't keep the runs themselves.
 pub type Pool { within: Within, between: Between, next_position: Size, extremes: Extremes? }
+  claim @within.count == @between.count
+  claim @between.runs == (@within.tallies.first()?.runs else 0)
+  claim (@extremes is none) == (@between.runs == 0)
+
+// Only the number of levels makes a pool grow.
+pub proof fn Pool.holds_only_its_summary(self) {
+  claim identical(self, Pool {
+    within: @within,
+    between: @between,
+    next_position: @next_position,
+    extremes: if @extremes is some(Extremes { lowest, highest }) {
+      Extremes {
+        lowest: RunMean { position: lowest.position, mean: lowest.mean },
+        highest: RunMean { position: highest.position, mean: highest.mean },
+      }
+    } else {
+      none
+    },
+  })
+}
 
 pub fn Pool.new() -> Pool {
+  claim result.count() == 0 and result.run_count() == 0 and result.block_counts().is_empty()
+
   Pool { within: Within(), between: Between(), next_position: 0, extremes: none }
 }
 
 // Adds a run as it stands. Add each run once, since a longer copy of it isn't independent of it.
 pub fn Pool.add(edit self, run: Run) {
+  claim @count() == (old self).count() + run.count()
+  claim @run_count() == (old self).run_count() + min(run.count(), 1)
+  claim if run.count() == 0 {
+    identical(self, Pool { ..old self, next_position: old @next_position + 1 })
+  }
+
+  // Each level gains the run's completed blocks, and a pool has only the levels of its longest run.
+  claim every k, blocks in @block_counts() {
+    blocks == ((old self).block_counts().get(k) else 0) + (run.block_counts().get(k) else 0)
+  }
+
+  claim @block_counts().size == max((old self).block_counts().size, run.block_counts().size)
+  claim every k, tally in @within.tallies {
+    gained = if k < run.block_counts().size { 1 } else { 0 }
+    tally.runs == ((old @within).tallies.get(k)?.runs else 0) + gained
+  }
+
   position = @next_position
   @next_position += 1
   added = RunMean { position, mean: run.mean() else return }
@@ -68,14 +107,29 @@ pub fn Pool.run_count(self) -> Size { @between.runs }
 pub fn Pool.count(self) -> Size { @between.count }
 
 // Returns the mean of all the samples, or none if there aren't any.
-pub fn Pool.mean(self) -> F64? { @between.mean() }
+pub fn Pool.mean(self) -> F64? {
+  claim (result is none) == (@count() == 0)
+
+  @between.mean()
+}
 
 // Returns the number of completed blocks of 1, 2, 4, ... samples. No block spans two runs.
-pub fn Pool.block_counts(self) -> List<Size> { @within.tallies.map(tally => tally.blocks) }
+pub fn Pool.block_counts(self) -> List<Size> {
+  claim result.size == @within.tallies.size
+
+  @within.tallies.map(tally => tally.blocks)
+}
 
 // Returns the levels that show the error within the runs. One is used when its blocks, less one for
 // each run that has any, number at least 31.
 pub fn Pool.levels(self) -> List<Level> {
+  claim result.size <= @block_counts().size
+  claim every k, level in result {
+    level.block_size == 1 << k and level.blocks == @block_counts()[k]
+  }
+
+  claim every k, tally in @within.tallies { (k < result.size) == (tally.blocks - tally.runs >= 31) }
+
   var levels = List<Level>()
   for k, tally in @within.tallies {
     if tally.freedom() < min_blocks - 1 { break }
@@ -86,12 +140,23 @@ pub fn Pool.levels(self) -> List<Level> {
     })
   }
 
+  prove every k in levels.size..@within.tallies.size { @within.tallies[k].freedom() < 31 } by {
+    freedom_falls(@within, levels.size, k)
+  }
+
   levels
 }
 
 // The test for a plateau takes what chance explains from a level's blocks. So give it the number
 // that one run would need to measure that level as well as the pool does.
 fn Pool.levels_as_one_run(self) -> List<Level> {
+  claim result.size == @levels().size
+  claim every k, level in result {
+    level.block_size == @levels()[k].block_size
+      and identical(level.standard_error, @levels()[k].standard_error)
+      and level.blocks - 1 == @within.tallies[k].blocks - @within.tallies[k].runs
+  }
+
   var levels = @levels()
   for k in 0..levels.size { levels[k].blocks = @within.tallies[k].freedom() + 1 }
   levels

@@ -1,7 +1,7 @@
 // Adds up the levels of a pool's runs. Each block is measured from its own run's mean, so the
 // differences between runs don't show here.
 
-import ./ladder { Ladder }
+import ./ladder { Ladder, counts_are_exact }
 import ./plateau { Level, widest_error }
 import ./scale { Scale }
 
@@ -23,18 +23,37 @@ pub type Within {
   pub readonly tallies: List<PooledTally> = [],
   pub readonly scale: Scale = Scale(0.0),  // Only its unit is used.
 }
+  claim @count == (@tallies.first()?.blocks else 0) and @tallies.size <= 57
+  claim every tally in @tallies { 1 <= tally.runs <= tally.blocks <= @count }
+  claim every k in 1..@tallies.size { @tallies[k].freedom() <= @tallies[k - 1].freedom() }
 
 pub fn Within.new() -> Within { Within {} }
 
 pub fn Within.add(edit self, ladder: Ladder, scale: Scale) {
   require ladder.count > 0
 
+  claim @count == old @count + ladder.count
+  claim @tallies.size == max((old @tallies).size, ladder.tallies.size)
+  claim every k, pooled in @tallies {
+    pooled.blocks == ((old @tallies).get(k)?.blocks else 0) + (ladder.tallies.get(k)?.blocks else 0)
+      and pooled.runs
+        == ((old @tallies).get(k)?.runs else 0) + if k < ladder.tallies.size { 1 } else { 0 }
+  }
+
+  proof counts_are_exact(ladder)
+
   // A huge run that never varies mustn't set the unit, or the others' squares would round to zero.
   times = if ladder.tallies[0].squares > 0.0 { @scale.widen_to(scale) } else { 0 }
   for edit pooled in @tallies { pooled.squares = pooled.squares.ldexp(-2 * times) }
   @count = Size.of(@count + ladder.count) else panic("a pool's count can't pass 2^56")
   @tallies.grow_to(ladder.tallies.size, PooledTally {})
+  spec before = @tallies
   for k, tally in ladder.tallies {
+    invariant every j, pooled in @tallies {
+      pooled.blocks == before[j].blocks + (if j < k { ladder.tallies[j].blocks } else { 0 })
+        and pooled.runs == before[j].runs + (if j < k { 1 } else { 0 })
+    }
+
     edit pooled = @tallies[k]
     pooled.blocks += tally.blocks
     pooled.runs += 1
@@ -83,4 +102,32 @@ pub fn Within.shares_of(self, plateau: [Level]) -> Shares {
 fn share_at(plateau: [Level], k: Size) -> F64 {
   if k >= plateau.size { return 1.0 }
   (widest_error(plateau[..k + 1]) / widest_error(plateau)).powi(2)
+}
+
+pub proof fn freedom_falls(within: Within, from: Int, to: Int) {
+  require 0 <= from <= to < within.tallies.size
+
+  claim within.tallies[to].freedom() <= within.tallies[from].freedom()
+  decreases to
+
+  if from < to { freedom_falls(within, from, to - 1) }
+}
+
+// It holds nothing but its count, its scale, and five numbers for each level.
+pub proof fn holds_five_numbers_a_level(within: Within) {
+  claim identical(within, Within {
+    count: within.count,
+    tallies: within.tallies,
+    scale: within.scale,
+  })
+
+  claim every tally in within.tallies {
+    identical(tally, PooledTally {
+      blocks: tally.blocks,
+      runs: tally.runs,
+      squares: tally.squares,
+      lengths: tally.lengths,
+      squared_lengths: tally.squared_lengths,
+    })
+  }
 }
