@@ -92,6 +92,14 @@ pub fn Between.steady_error(self) -> F64 {
 pub fn Between.disagrees_with(self, plateau: [Level]) -> Bool {
   require not plateau.is_empty()
 
+  // Scatter that the plateau's error covers is never called disagreement, and three times it always
+  // is.
+  claim if result {
+    @runs >= 2 and @steady_error() / widest_error(plateau) > 1.06
+  }
+
+  claim if @runs >= 2 and @steady_error() / widest_error(plateau) >= 3.0 { result }
+
   if @runs < 2 { return false }
   deviation = (0.5 / F64(@runs - 1) + 0.5 / F64(plateau[plateau.size - 1].blocks - 1)).sqrt()
   @steady_error() / widest_error(plateau) > 1.06 + 2.5 * deviation

@@ -129,6 +129,7 @@ pub fn Pool.levels(self) -> List<Level> {
   }
 
   claim every k, tally in @within.tallies { (k < result.size) == (tally.blocks - tally.runs >= 31) }
+  claim if result.size > 0 { @within.varies() == (result[0].standard_error > 0.0) }
 
   var levels = List<Level>()
   for k, tally in @within.tallies {
@@ -164,13 +165,67 @@ fn Pool.levels_as_one_run(self) -> List<Level> {
 
 // Until the error has leveled off, there's nothing to judge the runs' scatter by.
 fn Pool.runs_disagree(self) -> Bool {
+  claim result
+    == any end in 0..@levels().size { @ends_first_plateau(end) and @scatters_beyond(end) }
+
   levels = @levels_as_one_run()
   up_to_plateau(levels) is some(used) and @between.disagrees_with(used)
+}
+
+spec fn Pool.ends_first_plateau(self, end: Int) -> Bool {
+  first_plateau_ends_at(@levels_as_one_run(), end)
+}
+
+// The test as README.md defines it, for the plateau that ends at this level.
+spec fn Pool.scatters_beyond(self, end: Int) -> Bool {
+  if @run_count() < 2 or not (0 <= end < @levels().size) { return false }
+  tally = @within.tallies[end]
+  deviation = (0.5 / F64(@run_count() - 1) + 0.5 / F64(tally.blocks - tally.runs)).sqrt()
+  @between.steady_error() / widest_error(@levels_as_one_run()[..end + 1]) > 1.06 + 2.5 * deviation
+}
+
+fn Pool.usual_error(self) -> F64 {
+  require @count() >= 2
+
+  @between.usual_error(@within.tallies[0].squares, @within.scale)
 }
 
 // Returns the mean with its standard error, once the error within the runs has leveled off. If the
 // runs disagree, it takes 32 of them.
 pub fn Pool.estimate(self) -> Estimate fails NoPoolEstimate {
+  spec is_judged = @count() >= 512 and @within.varies()
+  spec has_plateau = any end in 0..@levels().size { plateau_ends_at(@levels_as_one_run(), end) }
+
+  claim (fails :too_short) == (@count() < 512)
+  claim (fails :no_variation) == (@count() >= 512 and not @within.varies())
+  claim (fails :still_growing) == (is_judged and not has_plateau)
+  claim (fails :disagreeing(_)) == (is_judged and @run_count() < 32 and @runs_disagree())
+  claim if fails :disagreeing(named) { identical(some(named), @extremes) }
+  claim if succeeds { identical(some(result.mean), @mean()) }
+
+  // The error has leveled off, and the bar is the widest of the three that it has to cover.
+  claim if succeeds {
+    any end, level in @levels() {
+      used = @levels_as_one_run()[..end + 1]
+      scatter = @between.scatter_error(widest_error(used), @within.shares_of(used))
+      level.block_size == result.block_size
+        and @ends_first_plateau(end)
+        and stops_growing_by(@levels_as_one_run(), end)
+        and identical(result.standard_error, max(max(widest_error(used), scatter), @usual_error()))
+    }
+  }
+
+  // It's never narrower than the usual bar, nor much narrower than any level shows it should be.
+  claim if succeeds { not (result.standard_error < @usual_error()) }
+  claim if succeeds {
+    every level in @levels() { not (level.standard_error / result.standard_error > 1.33) }
+  }
+
+  claim if succeeds {
+    widening = result.standard_error / @usual_error()
+    identical(result.effective_samples, F64(@count()) / (widening * widening))
+  }
+
   if @count() < min_samples { fail :too_short }
   if not @within.varies() { fail :no_variation }
   levels = @levels_as_one_run()
@@ -179,9 +234,10 @@ pub fn Pool.estimate(self) -> Estimate fails NoPoolEstimate {
     fail :disagreeing(@extremes else panic("a pool with levels has a run"))
   }
 
-  usual = @between.usual_error(@within.tallies[0].squares, @within.scale)
+  usual = @usual_error()
   scatter = @between.scatter_error(widest_error(used), @within.shares_of(used))
   standard_error = max(max(widest_error(used), scatter), usual)
+  proof covers_every_level(levels, used.size - 1, standard_error)
   widening = standard_error / usual
   Estimate {
     mean: @mean() else panic("a pool with levels has a mean"),
@@ -193,6 +249,37 @@ pub fn Pool.estimate(self) -> Estimate fails NoPoolEstimate {
 
 // Says whether the pool meets the target, and if not, how many more samples or runs it needs.
 pub fn Pool.forecast(self, goal: Target) -> PoolForecast {
+  claim (result is :met(_)) == (@estimate() returns leveled and is_within(leveled, goal))
+  claim if result is :met(reported) { identical(reported, @estimate()) }
+  claim if result is :needs(more) | :needs_runs(more) | :unsettled(more) { more >= 1 }
+  claim (result is :no_variation) == (@estimate() fails :no_variation)
+  claim if @count() < 512 { result is :unsettled(samples) and @count() + samples == 512 }
+  claim if @estimate() fails :disagreeing(_) {
+    result is :needs_runs(runs) and @run_count() + runs == 32
+  }
+
+  // It asks for runs if they disagree, and otherwise for samples.
+  claim if @estimate() returns leveled and not is_within(leveled, goal) {
+    so_far = if @runs_disagree() { @run_count() } else { @count() }
+    length = length_to_meet(goal, so_far, leveled.mean, leveled.standard_error)
+    if not (length < int_limit) {
+      result is :out_of_reach
+    } else if @runs_disagree() {
+      result is :needs_runs(runs) and runs == max(Int(length.ceil()) - so_far, 1)
+    } else {
+      result is :needs(samples) and samples == max(Int(length.ceil()) - so_far, 1)
+    }
+  }
+
+  claim if (@estimate() fails :still_growing) and @mean() is some(mean) {
+    length = length_to_meet(goal, @count(), mean, widest_error(@levels()))
+    if length < int_limit {
+      result is :unsettled(samples) and samples == max(Int(length.ceil()) - @count(), @count())
+    } else {
+      result is :out_of_reach
+    }
+  }
+
   estimate = @estimate() catch reason { return @forecast_without_estimate(goal, reason) }
   allowed = goal.allowed_error(estimate.mean)
   if estimate.standard_error <= allowed { return :met(estimate) }
@@ -220,4 +307,22 @@ fn Pool.forecast_without_estimate(self, goal: Target, reason: NoPoolEstimate) ->
 }
 
 // Returns true if the pool has an estimate, and its error is within the target.
-pub fn Pool.meets(self, goal: Target) -> Bool { @forecast(goal) is :met(_) }
+pub fn Pool.meets(self, goal: Target) -> Bool {
+  claim result == (@estimate() returns leveled and is_within(leveled, goal))
+  claim if result {
+    any end in 0..@levels().size { stops_growing_by(@levels_as_one_run(), end) }
+  }
+
+  claim if @run_count() < 32 and @runs_disagree() { not result }
+
+  @forecast(goal) is :met(_)
+}
+
+proof fn covers_every_level(levels: [Level], end: Int, bar: F64) {
+  require stops_growing_by(levels, end), levels[0].standard_error > 0.0
+  require not (bar < widest_error(levels[..end + 1]))
+
+  claim every level in levels { not (level.standard_error / bar > 1.33) }
+
+  if not bar.is_nan() { no_level_is_much_wider(levels, end, bar) }
+}
