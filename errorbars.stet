@@ -16,7 +16,7 @@ import ./plateau {
 }
 import ./scale { Scale }
 import ./target { int_limit, more_samples }
-import ./within { Within, freedom_falls }
+import ./within { Within }
 
 pub type Level = plateau.Level
 pub type Target = target.Target

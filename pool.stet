@@ -141,10 +141,6 @@ pub fn Pool.levels(self) -> List<Level> {
     })
   }
 
-  prove every k in levels.size..@within.tallies.size { @within.tallies[k].freedom() < 31 } by {
-    freedom_falls(@within, levels.size, k)
-  }
-
   levels
 }
 

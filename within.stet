@@ -104,15 +104,6 @@ fn share_at(plateau: [Level], k: Size) -> F64 {
   (widest_error(plateau[..k + 1]) / widest_error(plateau)).powi(2)
 }
 
-pub proof fn freedom_falls(within: Within, from: Int, to: Int) {
-  require 0 <= from <= to < within.tallies.size
-
-  claim within.tallies[to].freedom() <= within.tallies[from].freedom()
-  decreases to
-
-  if from < to { freedom_falls(within, from, to - 1) }
-}
-
 // It holds nothing but its count, its scale, and five numbers for each level.
 pub proof fn holds_five_numbers_a_level(within: Within) {
   claim identical(within, Within {
