@@ -1,7 +1,8 @@
 # Notes
 
 ## Open questions about the spec
-- **How wide should the bar be when one run holds nearly all of a pool's samples?** The mean is then that run's, so its error is the whole difference between one run and the next, and only the short runs can measure that. We took the safer reading: any scatter beyond what's expected counts, even if the runs don't disagree. So by chance, a long run of a steady stream can get a far wider bar once a few very short runs join it. Ignoring scatter until the runs disagree would cure that, but would give too narrow a bar when they differ mildly.
+- **How wide should the bar be when one run holds nearly all of a pool's samples?** The mean is then that run's, so its error is the whole difference between one run and the next, and only the short runs can measure that. We took the safer reading: any scatter beyond what's expected counts, even if the runs don't disagree. So by chance, a long run of a steady stream can get a far wider bar once a few very short runs join it (README.md has a figure). Ignoring scatter until the runs disagree would cure that, but would give too narrow a bar when they differ mildly.
+- **Is a steady stream allowed to disagree when its runs are too short to show a slow signal?** Their levels then look flat, and their means really do scatter more than that explains. Eight runs of 100 samples of a slow signal (memory 0.99, size 1) under noise of 5 disagree in half of pools, and not one in a hundred. Nothing in the samples tells this from offsets, so we kept the refusal, though longer runs would cure it.
 
 ## Rules that must always hold
 1. Each level counts exactly its completed blocks.
@@ -25,10 +26,8 @@
 - While the error is still growing, the forecast asks to double the run, or for what the widest error so far would need, if that's more.
 - Any finite sample is accepted. An error that's too small for a float, or under about 1e-160 of the largest sample, reads as 0. If that happens to the usual error, the run is `:no_variation`, even though its samples differ.
 - Samples are measured from the first one, to about 16 digits. If that one is vastly larger than the rest, their differences are lost, though they're then far inside the bar.
-- A pool takes each run as it stands. An empty run counts for nothing but keeps its position, and positions count from 0. The order of the runs changes only positions and rounding.
-- A pool's count and mean cover every sample, and its blocks are its runs' completed blocks, added up.
-- A pool's levels show the error within its runs. A level is used when its blocks, less one for each run that has any, number at least 31. The test for a plateau takes what chance explains from that same number.
-- A pool's bar is the widest of the plateau's error, the error that the scatter of the runs' means implies, and the usual bar of all the samples.
-- A pool has no estimate if it's too short, if no run varies within itself, if it's still growing, or if it has under 32 runs and they disagree, in that order. The last names the lowest and highest runs, and the earliest on a tie.
 - A pool whose runs vary, but are too short to give three levels, is `:still_growing`.
-- A pool's forecast counts samples to spread over its runs. But if they disagree and the target isn't met, it asks for runs: the rest of 32, or from 32 on, enough to reach runs × (error / allowed error)².
+- A pool that's still growing is asked for samples, however far apart its runs are, since there's no plateau to judge them by.
+- A pool's forecast counts samples whenever its runs don't disagree, even if their scatter sets the bar.
+- A pool's lowest and highest runs go by their means as floats, so runs that differ by less than a float's last digit tie.
+- A pool's bar that's too wide for a float reads as infinity. That takes means near both ends of the floats, and unequal lengths.

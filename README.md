@@ -1,5 +1,5 @@
 # errorbars
-Gives an honest standard error for the mean of a correlated stream, and says when a run is long enough.
+Gives an honest standard error for the mean of a correlated stream, and says when a run is long enough. It can also pool independent runs.
 
 Successive results from a simulation or a benchmark resemble each other, so the usual error bar is far too narrow. This package averages them in pairs, then in pairs of pairs, and looks for the level where the error estimate stops growing. It keeps four numbers for each level, and none of your stream.
 
@@ -59,7 +59,7 @@ Adding a sample takes about 10 ns. The other calls look at every level, so ask b
 ## When the error has leveled off
 Only levels with at least 32 blocks are used, and a run needs at least 512 samples. The plateau is the first three levels in a row for which all of these hold:
 - No later level's error, however far up, is above the first one's by more than chance explains (2.5 standard deviations).
-- The error doesn't dip and climb again: from the first one on, no level's is more than a third above an earlier one's. An error of at most an eighth of the usual one is too small to count as a climb.
+- The error doesn't dip and climb again: from the first one on, no level's is more than a third above an earlier one's. An error of at most an eighth of the usual one is too small to count as a climb. Rounding alone can make such an error grow, but so can the start of a slow drift, which a short run then misses.
 - The third one's blocks are at least 8 × (g − 1) samples long, where g samples are worth one independent sample.
 
 The standard error is the widest of any level up to the plateau's end. Expect to need some 300 to 500 effective samples.
@@ -81,6 +81,78 @@ So choose a minimum length from what you know of your system, and don't trust `m
 
 Bell-shaped streams with one plain correlation (memory 0 to 0.9) do well from the start: 92% to 95% at the first estimate, and 94% to 95% in long runs, where the usual bar managed as little as 37%. A milder signal under noise (memory 0.95, noise 2) gave 89% and 94%.
 
+## Pooling independent runs
+One run can't show that it's stuck, or that the next launch will differ. So run several chains, or launch the benchmark many times, and give each run to a `Pool`. Don't join them end to end.
+
+```stet
+import local/errorbars { Pool, Run }
+import random { Rng }
+
+// One launch of your benchmark goes here. Each of these is a little faster or slower throughout.
+fn launch(edit rng: Rng) -> Run {
+  var run = Run()
+  typical = 100.0 + 0.5 * rng.normal()
+  for _ in 0..1000 { run.add(typical + rng.normal()) }
+  run
+}
+
+fn main() {
+  var rng = random.new(1), pool = Pool()
+
+  // A few runs can hide a mild disagreement, so set a minimum. Set a budget too.
+  minimum = 8
+  budget = 1000
+  while pool.run_count() < minimum
+      or (pool.run_count() < budget and not pool.meets(:absolute(0.05))) {
+    pool.add(launch(edit rng))
+  }
+
+  estimate = pool.estimate()  // This fails if it hasn't leveled off, or if a few runs disagree.
+  Console.print("{estimate}, from {pool.run_count()} runs")
+  match pool.forecast(:absolute(0.02)) {
+    :needs_runs(runs) => Console.print("an error of 0.02 would take about {runs} more runs")
+    :needs(samples) => Console.print("an error of 0.02 would take about {samples} more samples")
+    else => {}
+  }
+}
+```
+
+`add(run)` takes a run of any length as it stands, and leaves it unchanged. So after lengthening runs, put them in a new pool. An empty run counts for nothing, but keeps its position. A pool keeps five numbers for each level of its longest run, and none of the runs.
+
+| Call | What it does for a pool |
+|-|-|
+| `run_count()` | Gives the number of runs, leaving out the empty ones. |
+| `count()`, `mean()` | Cover every sample, so a longer run weighs more. |
+| `block_counts()` | Adds up the runs' completed blocks. No block spans two runs. |
+| `levels()` | Shows the error within the runs, judged together. A level is used when its blocks, less one for each run that has any, number at least 31. The test for a plateau is the same as a run's, and goes by that number for what chance explains. |
+| `estimate()` | Fails with the first of `:too_short` (under 512 samples in all), `:no_variation` (no run varies within itself), `:still_growing` and `:disagreeing(extremes)`. The last gives the `position` and `mean` of the `lowest` and `highest` runs, and the earliest on a tie. Positions count from 0. |
+| `meets(target)` | Says whether there's an estimate, and its error is within the target. |
+| `forecast(target)` | Has a run's cases, which count samples to spread over the existing runs. But if the runs disagree and the target isn't met, it's `:needs_runs(more)`: the rest of 32, or from 32 on, enough to reach runs × (error / allowed error)². |
+
+**The bar** is the widest of the plateau's error, the usual bar of all the samples, and the error that the scatter of the runs' means implies. For equal lengths, that's the means' standard deviation over the square root of their number. For unequal ones, the scatter that the levels don't explain is taken as an offset in each run, which a longer run doesn't average away (DerSimonian and Laird's estimate).
+
+**Runs disagree** if s > e × (1.06 + 2.5 × √(0.5 / (runs − 1) + 0.5 / d)), where e is the plateau's error, and d is the blocks of its last level, less one for each run that has any. s² is the sum of each run's length times its mean's squared distance from the pool's, divided by (runs − 1) × count. So s has to be about 2.8 times e for 2 runs, and 1.4 times for 31. Under 32 runs are too few to measure their scatter, so such a pool has no estimate. From 32 runs on, it gets its bar.
+
+### How honest a pool's bar is
+These are 1,000 trials each, with runs of 1,000 bell-shaped samples (memory 0.5, size 1). Only about half of such runs level off alone. Each run is shifted by its own bell-shaped offset, with the deviation shown.
+
+| Runs | Offsets | Get an estimate | Disagree | Estimates with the true mean within 1.96 errors |
+|-|-:|-:|-:|-:|
+| 4 | 0 | 98% | 0.3% | 97% |
+| 20 | 0 | 99% | 0.3% | 95% |
+| 100 | 0 | 99% | 0.1% | 95% |
+| 8 | 0.5 | 0% | 99% | |
+| 40 | 0.5 | 99% | 99% | 94% |
+| 40, one of them of 50,000 | 0.5 | 99% | 99% | 100% |
+| 4 | 0.1 | 62% | 36% | 82% |
+| 39 of 100, and one of 50,000 | 0.03 | 99% | 0.6% | 74% |
+
+- **Pooling doesn't shrink a warm-up bias that the runs share.** It only narrows the bar around the biased mean, so leave out each run's warm-up.
+- **A few runs can hide a mild disagreement,** as the 4 runs with offsets of 0.1 show. So can short runs beside a long one, as in the last row.
+- **Keep the lengths alike if you can.** If one run has nearly all the samples, the bar depends on how well the others measure its offset. By chance it can then be far too wide: a run of 10 beside one of 50,000, of one steady stream, makes it 30 times too wide, as a root mean square.
+- **The runs still have to outlast the correlation,** since no block spans two. More short runs won't cure `:still_growing`, but longer ones will. If a slow signal doesn't show within the runs, it shows between them, and they disagree although the stream is steady.
+- A single run's limits hold too: rare events that no run has seen, heavy tails, endless drift and the rounding of the mean.
+
 ## What's proved
 **Counts and memory**
 - Each level counts exactly its completed blocks: after n samples, level k has n / 2^k, rounded down.
@@ -101,7 +173,17 @@ Bell-shaped streams with one plain correlation (memory 0 to 0.9) do well from th
 - A forecast that asks for more samples asks for at least one.
 - It's `:no_variation` exactly when `estimate()` fails for that reason, and `:out_of_reach` exactly when that length doesn't fit in an Int. So for a run of up to 10^12 samples, an absolute target of a thousandth of its estimate's error or more is in reach.
 
-**Where the proofs stop.** They take the mean and each level's error as given, so they don't show that those are the right numbers for your samples. Nor do they show that a plateau gives the true error, or that a forecast comes true. Their formulas are in floats, with rounding.
+**Pools**
+- Adding a run adds its samples to the count, and its completed blocks to each level's. An empty one only takes up a position.
+- A pool keeps just the levels that its longest run has. It has five fields for each level, a fixed set for itself, and no others.
+- `levels()` has exactly the levels whose blocks, less one for each run that has any, number at least 31.
+- There's an estimate exactly when the pool has 512 samples, its error within the runs is above 0, its levels have a plateau, and it has 32 runs or they don't disagree by the test above. Otherwise the failure names the first of those that's missing.
+- The bar is the widest of the first plateau's error, the scatter's and the usual bar, and no level in `levels()` has an error more than a third above it. The effective samples follow from it and the usual bar, as a run's do.
+- Two or more runs that have a plateau never disagree if s is at most 1.06 times the plateau's error, and always do if it's 3 times or more.
+- A target is met exactly when there's an estimate and its error is within the target. So it's met only after the error has leveled off, and never by under 32 runs that disagree.
+- The forecast asks for runs in just the cases above, and for the number given there. Otherwise it follows a run's rules. It never asks for less than one sample or run.
+
+**Where the proofs stop.** They take the mean and each level's error as given, and also a pool's s, its scatter's error and its usual bar, so they don't show that those are the right numbers for your samples. Nor do they show that a plateau gives the true error, or that a forecast comes true. Their formulas are in floats, with rounding.
 
 ## What's only tested
 - The values of the mean and of each level's error, against a model that keeps every sample. That includes huge, tiny and nearly equal samples, sudden outliers, and a run of 300,001.
@@ -110,7 +192,11 @@ Bell-shaped streams with one plain correlation (memory 0 to 0.9) do well from th
 - That steady streams reach a plateau, that trends, jumps and random walks don't, that noise which cancels doesn't hide a drift that shows in the levels, and that a forecast is near what it really takes.
 - How honest the bars are. test/coverage.stet measures the figures above, on eight streams whose true mean and error are known, and fails if one in the table moves by more than a point.
 - The bytes that a whole run takes. It allocates at most 128 for each level, and test/long_run.stet adds 200 million samples under a limit of 64 KB.
+- That a pool of one run gives exactly that run's answers, and that the order of the runs changes only positions and rounding.
+- The values of a pool's mean, levels and bar, against a model that keeps every sample, and which runs it names as lowest and highest.
+- How honest a pool's bar is, and that runs of one steady stream disagree in under one pool in a hundred. test/pool_coverage.stet measures both on bell-shaped streams, and fails if a figure in its table moves by more than a point.
+- The bytes that a pool takes. test/many_runs.stet pools 5 million runs under a limit of 64 KB.
 
 ## What's checked at run time
 - A target's number has to be positive and finite, as above.
-- A run panics if its count would pass 2^56.
+- A run or a pool panics if its count would pass 2^56.

@@ -72,6 +72,18 @@ fn covers_offsets(setup: Setup) -> Bool {
   answered >= 90.0 and covered >= 90.0 and width.is_near(1.0, 0.2)
 }
 
+// Returns true if this row of README.md's table is still true, to within a point.
+fn is_as_documented(setup: Setup, answered: F64, disagreed: F64, covered: F64?) -> Bool {
+  measured = score(setup)
+  measured.answered.is_near(answered, 1.0)
+    and measured.disagreed.is_near(disagreed, 1.0)
+    and if covered is some(percent) {
+      measured.covered.is_near(percent, 1.0)
+    } else {
+      measured.answered == 0.0
+    }
+}
+
 fn main() -> u8 {
   var results = [2, 4, 20, 100].map(runs => is_steady(Setup { runs }))
 
@@ -98,5 +110,23 @@ fn main() -> u8 {
     results.push(covers_offsets(setup))
   }
 
+  results += [
+    is_as_documented(Setup { runs: 4 }, 98.0, 0.3, 97.0),
+    is_as_documented(Setup { runs: 20 }, 99.0, 0.3, 95.0),
+    is_as_documented(Setup { runs: 100 }, 99.0, 0.1, 95.0),
+    is_as_documented(Setup { runs: 8, offset: 0.5 }, 0.0, 99.0, none),
+    is_as_documented(Setup { runs: 40, offset: 0.5 }, 99.0, 99.0, 94.0),
+    is_as_documented(Setup { runs: 40, long_run: 50_000, offset: 0.5 }, 99.0, 99.0, 100.0),
+    is_as_documented(Setup { runs: 4, offset: 0.1 }, 62.0, 36.0, 82.0),
+    is_as_documented(
+      Setup { runs: 40, length: 100, long_run: 50_000, offset: 0.03 },
+      99.0,
+      0.6,
+      74.0,
+    ),
+  ]
+
+  // README.md warns that a very short run can widen a long one's bar this much.
+  results.push(score(Setup { runs: 2, length: 10, long_run: 50_000 }).width.is_near(30.0, 3.0))
   if results.has(false) { 1 } else { 0 }
 }
