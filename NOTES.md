@@ -1,8 +1,7 @@
 # Notes
 
 ## Open questions about the spec
-- **How wide should the bar be when one run holds nearly all of a pool's samples?** The mean is then that run's, so its error is the whole difference between one run and the next, and only the short runs can measure that. We took the safer reading: any scatter beyond what's expected counts, even if the runs don't disagree. So by chance, a long run of a steady stream can get a far wider bar once a few very short runs join it (README.md has a figure). Ignoring scatter until the runs disagree would cure that, but would give too narrow a bar when they differ mildly.
-- **Is a steady stream allowed to disagree when its runs are too short to show a slow signal?** Their levels then look flat, and their means really do scatter more than that explains. Eight runs of 100 samples of a slow signal (memory 0.99, size 1) under noise of 5 disagree in half of pools, and not one in a hundred. Nothing in the samples tells this from offsets, so we kept the refusal, though longer runs would cure it.
+- **What does a run's minimum mean in a pool?** The ticket doesn't say, but a pool of one run has to give that run's answers (rule 10), so a pool can't ignore it. We treat it as the 512 is treated: a pool is too short until its samples, in all, reach the largest minimum of its runs. So many short runs can make up a minimum together. That suits one that was chosen for rare events, but not one chosen for a slow drift, which each run has to outlast. Asking it of every run would cover both, but then one run that was cut short would leave the pool with no estimate, however many others it took.
 
 ## Rules that must always hold
 1. Each level counts exactly its completed blocks.
@@ -15,17 +14,23 @@
 8. A pool meets a target only after its error has leveled off, and never while it has under 32 runs and they disagree.
 9. A pool's memory grows only with the logarithm of its longest run, however many runs it takes.
 10. A pool of one run gives that run's answers.
+11. A run never gives an estimate, or meets a target, before it has its minimum.
+12. From its minimum on, a run answers exactly as it would have with none.
 
 ## Other rules that a user would notice
 - The mean includes every sample, while a level's error comes from its completed blocks alone.
 - A run that has leveled off can go back to `:still_growing`, and a met target can become unmet, as more samples arrive.
 - A stream that repeats a cycle, with little noise, can be `:still_growing` at some lengths, since blocks that don't fit the cycle look like a drift.
-- A run of under 512 samples is `:too_short` even if it doesn't vary, and its forecast asks for the rest of the 512.
+- A run that's under its minimum, or under 512 samples, is `:too_short` even if it doesn't vary. Its forecast asks for the rest of the larger of those, whatever the target.
+- A minimum has no upper limit, so one over 2^56, which no run can reach, leaves a run `:too_short` for good.
+- The text of `:too_short` names no number, for a run or a pool. The forecast has that.
 - One sample that differs is variation, so a 0 and then a thousand 5s meets a 1% target.
 - When neighbors cancel, the bar is still the usual one. It's then too wide, and there are at most as many effective samples as real ones.
 - While the error is still growing, the forecast asks to double the run, or for what the widest error so far would need, if that's more.
 - Any finite sample is accepted. An error that's too small for a float, or under about 1e-160 of the largest sample, reads as 0. If that happens to the usual error, the run is `:no_variation`, even though its samples differ.
 - Samples are measured from the first one, to about 16 digits. If that one is vastly larger than the rest, their differences are lost, though they're then far inside the bar.
+- An empty run counts for nothing in a pool, and nor does its minimum. So a pool of only empty runs has no runs, and asks for 512 samples.
+- A pool that has an estimate goes back to `:too_short` if it takes a run whose minimum is more than all its samples.
 - A pool whose runs vary, but are too short to give three levels, is `:still_growing`.
 - A pool that's still growing is asked for samples, however far apart its runs are, since there's no plateau to judge them by.
 - A pool's forecast counts samples whenever its runs don't disagree, even if their scatter sets the bar.
