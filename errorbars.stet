@@ -46,7 +46,7 @@ pub type NoEstimate = too_short | no_variation | still_growing
 NoEstimate is Shown {
   fn text(self) -> Text {
     match self {
-      :too_short => "it takes at least {min_samples} samples to see the error level off"
+      :too_short => "there are too few samples so far to trust the error"
       :no_variation => "the samples don't vary, so their error can't be estimated"
       :still_growing => "the error estimate hasn't leveled off yet"
     }

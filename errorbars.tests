@@ -321,7 +321,7 @@ test "estimates and refusals can be shown" {
   estimate = Estimate { mean: 2.5, standard_error: 0.25, effective_samples: 9.0, block_size: 4 }
   expect "{estimate}" == "2.5 ± 0.25"
   expect NoEstimate.all.map(reason => "{reason}") == [
-    "it takes at least 512 samples to see the error level off",
+    "there are too few samples so far to trust the error",
     "the samples don't vary, so their error can't be estimated",
     "the error estimate hasn't leveled off yet",
   ]

@@ -330,7 +330,7 @@ test "the other reasons come before disagreement" {
 }
 
 test "a pool's refusals can be shown" {
-  expect "{NoPoolEstimate.too_short}" == "it takes at least 512 samples to see the error level off"
+  expect "{NoPoolEstimate.too_short}" == "there are too few samples so far to trust the error"
   expect "{NoPoolEstimate.no_variation}"
     == "no run varies within itself, so the error can't be estimated"
   expect "{NoPoolEstimate.still_growing}" == "the error estimate hasn't leveled off yet"
