@@ -22,6 +22,9 @@ pub type Level = plateau.Level
 pub type Target = target.Target
 pub type Tolerance = target.Tolerance
 
+// The number of samples that a run has to have before its error is trusted.
+pub type Minimum = Int where it >= 0
+
 // A NaN or an infinity would spoil every later answer, so it's refused.
 pub data NotFinite { value: F64 }
 
@@ -62,17 +65,20 @@ pub type Forecast =
   | out_of_reach  // As things stand, it would take more samples than an Int can count.
 
 // A summary of a stream of samples. It doesn't keep the samples themselves.
-pub type Run { ladder: Ladder, scale: Scale }
+pub type Run { ladder: Ladder, scale: Scale, minimum: Minimum }
+  claim @minimum >= 512
 
-// A run holds nothing but its ladder and its scale, so only the number of levels makes it grow.
+// A run holds nothing else, so only the number of levels makes it grow.
 pub proof fn Run.holds_only_its_summary(self) {
-  claim identical(self, Run { ladder: @ladder, scale: @scale })
+  claim identical(self, Run { ladder: @ladder, scale: @scale, minimum: @minimum })
 }
 
-pub fn Run.new() -> Run {
-  claim result.count() == 0
+// Starts a run that's too short until it has `minimum` samples, or 512 if that's more. A short run
+// can look calmer than its stream is, so choose a minimum that suits your system (see README.md).
+pub fn Run.new(minimum: Minimum = 0) -> Run {
+  claim result.count() == 0 and result.minimum == max(minimum, 512)
 
-  Run { ladder: Ladder(), scale: Scale(0.0) }
+  Run { ladder: Ladder(), scale: Scale(0.0), minimum: max(minimum, min_samples) }
 }
 
 // Adds the next sample. Their order matters, so add them as they were produced.
@@ -80,6 +86,7 @@ pub fn Run.add(edit self, sample: F64) fails NotFinite {
   claim fails == not sample.is_finite()
   claim if fails NotFinite { value } { identical(value, sample) }
   claim if succeeds { @count() == (old self).count() + 1 } else { identical(self, old self) }
+  claim @minimum == old @minimum
 
   if not sample.is_finite() { fail NotFinite { value: sample } }
   if @ladder.count == 0 { @scale = Scale(sample) }
@@ -92,6 +99,7 @@ pub fn Run.add_all(edit self, samples: [F64]) fails NotFinite {
   claim fails == samples.any(sample => not sample.is_finite())
   claim if succeeds { @count() == (old self).count() + samples.size }
   claim if fails { identical(self, old self) }
+  claim @minimum == old @minimum
   claim if fails NotFinite { value } {
     identical(some(value), samples.first_where(sample => not sample.is_finite()))
   }
@@ -149,8 +157,8 @@ pub fn Run.levels(self) -> List<Level> {
 
 // Returns the mean with its standard error, once the error has leveled off.
 pub fn Run.estimate(self) -> Estimate fails NoEstimate {
-  claim (fails :too_short) == (@count() < 512)
-  claim (fails :no_variation) == (@count() >= 512 and not (@levels()[0].standard_error > 0.0))
+  claim (fails :too_short) == (@count() < @minimum)
+  claim (fails :no_variation) == (@count() >= @minimum and not (@levels()[0].standard_error > 0.0))
   claim if fails :still_growing {
     every end in 0..@levels().size { not plateau_ends_at(@levels(), end) }
   }
@@ -192,7 +200,7 @@ pub fn Run.estimate(self) -> Estimate fails NoEstimate {
   // A run that has leveled off is worth at least 80 samples, and never more than it really has.
   claim if succeeds { 80.0 <= result.effective_samples <= F64(@count()) }
 
-  if @count() < min_samples { fail :too_short }
+  if @count() < @minimum { fail :too_short }
   levels = @levels()
   if not (levels[0].standard_error > 0.0) { fail :no_variation }
   used = up_to_plateau(levels) else fail :still_growing
@@ -224,7 +232,9 @@ pub fn Run.forecast(self, goal: Target) -> Forecast {
   claim if result is :met(reported) { identical(reported, @estimate()) }
   claim if result is :needs(samples) | :unsettled(samples) { samples >= 1 }
   claim (result is :no_variation) == (@estimate() fails :no_variation)
-  claim if @count() < 512 { result is :unsettled(samples) and @count() + samples == 512 }
+  claim if @count() < @minimum {
+    result is :unsettled(samples) and @count() + samples == @minimum
+  }
 
   // It asks for just the length that the error needs, and only gives up if an Int can't hold that.
   claim if @estimate() returns leveled and not is_within(leveled, goal) {
@@ -255,7 +265,7 @@ pub fn Run.forecast(self, goal: Target) -> Forecast {
 
 fn Run.forecast_without_estimate(self, goal: Target, reason: NoEstimate) -> Forecast {
   match reason {
-    :too_short => :unsettled(min_samples - @count())
+    :too_short => :unsettled(@minimum - @count())
     :no_variation => :no_variation
     :still_growing => {
       // The true error is probably wider than any so far, and it takes twice the samples to be sure
@@ -268,7 +278,7 @@ fn Run.forecast_without_estimate(self, goal: Target, reason: NoEstimate) -> Fore
 }
 
 // Returns true if the error has leveled off and is within the target. A run that's too short to
-// have shown a rare event or a slow drift can pass, so set a minimum length too (see README.md).
+// have shown a rare event or a slow drift can pass, so give it a minimum when you start it.
 pub fn Run.meets(self, goal: Target) -> Bool {
   claim result == (@estimate() returns leveled and is_within(leveled, goal))
 
