@@ -45,7 +45,14 @@ pub type PoolForecast =
   | out_of_reach  // As things stand, it would take more samples or runs than an Int can count.
 
 // A summary of independent runs of one quantity. It doesn't keep the runs themselves.
-pub type Pool { within: Within, between: Between, next_position: Size, extremes: Extremes? }
+pub type Pool {
+  within: Within,
+  between: Between,
+  next_position: Size,
+  extremes: Extremes?,
+  minimum: Minimum,  // The largest of its runs' minimums, which their samples make up together.
+}
+  claim @minimum >= 512
   claim @within.count == @between.count
   claim @between.runs == (@within.tallies.first()?.runs else 0)
   claim (@extremes is none) == (@between.runs == 0)
@@ -64,13 +71,21 @@ pub proof fn Pool.holds_only_its_summary(self) {
     } else {
       none
     },
+    minimum: @minimum,
   })
 }
 
 pub fn Pool.new() -> Pool {
   claim result.count() == 0 and result.run_count() == 0 and result.block_counts().is_empty()
+  claim result.minimum == 512
 
-  Pool { within: Within(), between: Between(), next_position: 0, extremes: none }
+  Pool {
+    within: Within(),
+    between: Between(),
+    next_position: 0,
+    extremes: none,
+    minimum: min_samples,
+  }
 }
 
 // Adds a run as it stands. Add each run once, since a longer copy of it isn't independent of it.
@@ -80,6 +95,8 @@ pub fn Pool.add(edit self, run: Run) {
   claim if run.count() == 0 {
     identical(self, Pool { ..old self, next_position: old @next_position + 1 })
   }
+
+  claim if run.count() > 0 { @minimum == max(old @minimum, run.minimum) }
 
   // Each level gains the run's completed blocks, and a pool has only the levels of its longest run.
   claim every k, blocks in @block_counts() {
@@ -96,6 +113,7 @@ pub fn Pool.add(edit self, run: Run) {
   @next_position += 1
   added = RunMean { position, mean: run.mean() else return }
   @extremes = (@extremes else Extremes { lowest: added, highest: added }).including(added)
+  @minimum = max(@minimum, run.minimum)
   @between.add(run.ladder, run.scale)
   @within.add(run.ladder, run.scale)
 }
@@ -189,11 +207,11 @@ fn Pool.usual_error(self) -> F64 {
 // Returns the mean with its standard error, once the error within the runs has leveled off. If the
 // runs disagree, it takes 32 of them.
 pub fn Pool.estimate(self) -> Estimate fails NoPoolEstimate {
-  spec is_judged = @count() >= 512 and @within.varies()
+  spec is_judged = @count() >= @minimum and @within.varies()
   spec has_plateau = any end in 0..@levels().size { plateau_ends_at(@levels_as_one_run(), end) }
 
-  claim (fails :too_short) == (@count() < 512)
-  claim (fails :no_variation) == (@count() >= 512 and not @within.varies())
+  claim (fails :too_short) == (@count() < @minimum)
+  claim (fails :no_variation) == (@count() >= @minimum and not @within.varies())
   claim (fails :still_growing) == (is_judged and not has_plateau)
   claim (fails :disagreeing(_)) == (is_judged and @run_count() < 32 and @runs_disagree())
   claim if fails :disagreeing(named) { identical(some(named), @extremes) }
@@ -222,7 +240,7 @@ pub fn Pool.estimate(self) -> Estimate fails NoPoolEstimate {
     identical(result.effective_samples, F64(@count()) / (widening * widening))
   }
 
-  if @count() < min_samples { fail :too_short }
+  if @count() < @minimum { fail :too_short }
   if not @within.varies() { fail :no_variation }
   levels = @levels_as_one_run()
   used = up_to_plateau(levels) else fail :still_growing
@@ -249,7 +267,10 @@ pub fn Pool.forecast(self, goal: Target) -> PoolForecast {
   claim if result is :met(reported) { identical(reported, @estimate()) }
   claim if result is :needs(more) | :needs_runs(more) | :unsettled(more) { more >= 1 }
   claim (result is :no_variation) == (@estimate() fails :no_variation)
-  claim if @count() < 512 { result is :unsettled(samples) and @count() + samples == 512 }
+  claim if @count() < @minimum {
+    result is :unsettled(samples) and @count() + samples == @minimum
+  }
+
   claim if @estimate() fails :disagreeing(_) {
     result is :needs_runs(runs) and @run_count() + runs == 32
   }
@@ -291,7 +312,7 @@ pub fn Pool.forecast(self, goal: Target) -> PoolForecast {
 
 fn Pool.forecast_without_estimate(self, goal: Target, reason: NoPoolEstimate) -> PoolForecast {
   match reason {
-    :too_short => :unsettled(min_samples - @count())
+    :too_short => :unsettled(@minimum - @count())
     :no_variation => :no_variation
     :still_growing => {
       allowed = goal.allowed_error(@mean() else panic("a pool that varies has a mean"))

@@ -1,10 +1,10 @@
-import errorbars { Extremes, Level, NoPoolEstimate, Pool, Run, RunMean, Target }
+import errorbars { Extremes, Level, Minimum, NoPoolEstimate, Pool, Run, RunMean, Target }
 import random
 import sim
 import ../streams { correlated }
 
-fn run_of(samples: [F64]) -> Run {
-  var run = Run()
+fn run_of(samples: [F64], minimum: Minimum = 0) -> Run {
+  var run = Run(minimum)
   run.add_all(samples)
   run
 }
@@ -403,9 +403,31 @@ test "a pool meets no target before its error levels off" {
   expect constants.forecast(:absolute(1000.0)) == :no_variation
 }
 
-fn expect_answers_as_its_run(samples: [F64]) {
-  run = run_of(samples)
-  pool = pool_of([[], copy samples, []])
+test "a pool needs the largest of its runs' minimums, from all of their samples together" {
+  minimums = each([3000, 2500], [2500, 3000], [0, 3000], [3000, 0])
+  var pool = Pool()
+  for minimum in minimums { pool.add(run_of(alternating(10.0), minimum)) }
+  expect pool.estimate() fails :too_short
+  expect not pool.meets(:absolute(1000.0)) and pool.forecast(:absolute(1000.0)) == :unsettled(952)
+  pool.add(run_of(alternating(10.0)[..951]))
+  expect pool.forecast(:absolute(1000.0)) == :unsettled(1)
+  pool.add(run_of([11.0]))
+  expect pool.estimate()
+    == pool_of(lows_and_highs(2, 0) + [copy alternating(10.0)[..951], [11.0]]).estimate()
+}
+
+test "a run with a larger minimum makes a pool too short again, unless it's empty" {
+  var pool = pool_of(lows_and_highs(2, 0))
+  pool.add(Run(minimum: 5000))
+  expect pool.meets(:absolute(0.03))
+  pool.add(run_of(alternating(20.0), minimum: 5000))
+  expect pool.forecast(:absolute(0.03)) == :unsettled(1928)
+}
+
+fn expect_answers_as_its_run(samples: [F64], minimum: Minimum = 0) {
+  run = run_of(samples, minimum)
+  var pool = Pool()
+  for added in [Run(), run, Run()] { pool.add(added) }
   expect pool.count() == run.count() and pool.mean() == run.mean()
   expect pool.block_counts() == run.block_counts() and pool.levels() == run.levels()
   expect (pool.estimate().text() catch reason {
@@ -431,6 +453,12 @@ test "a pool of one run gives exactly its answers" (seed: u32, length: Length, m
   (center, size) = each((0.0, 1.0), (1e15, 1.0), (0.0, 1e300), (0.0, 1e-322), (0.1, 0.0))
   samples = correlated(seed, 5 * length, F64(memory) / 128.0 - 1.0)
   expect_answers_as_its_run(samples.map(sample => center + size * sample))
+}
+
+test "a pool of one run keeps to that run's minimum" (seed: u32, length: Length, other: Minimum) {
+  size = each(1.0, 0.0)
+  samples = correlated(seed, 5 * length + 1, 0.0).map(sample => size * sample)
+  expect_answers_as_its_run(samples, minimum: each(other, samples.size, samples.size + 1))
 }
 
 test "a pool of one run of any finite samples gives its answers" (values: [F64], repeats: u8) {
