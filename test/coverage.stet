@@ -139,6 +139,36 @@ fn is_as_documented(source: Source, percents: [F64; 3]) -> Bool {
   is_right
 }
 
+// Adds just what the forecast asks for, until the run meets a 1% target.
+fn Source.follow_forecast(self, trial: Int) -> Run {
+  var rng = random.stream(1, trial), run = Run(minimum: long_enough)
+  var state = @first_state(edit rng)
+  while run.forecast(:relative(0.01)) is :needs(more) | :unsettled(more)
+      and more <= budget - run.count() {
+    for _ in 0..more {
+      run.add(@next(edit state, edit rng)) catch e { panic("{e}") }
+    }
+  }
+
+  run
+}
+
+// With no minimum, most of these runs would stop at 512 samples, before their first pause.
+fn minimum_outlasts_pauses() -> Bool {
+  var stopped_well = 0, covered = 0
+  for trial in 0..trials {
+    run = Source.pauses.follow_forecast(trial)
+    :met(estimate) = run.forecast(:relative(0.01)) else continue
+    if run.count() >= long_enough { stopped_well += 1 }
+    if estimate.mean.is_near(Source.pauses.true_mean(), 1.96 * estimate.standard_error) {
+      covered += 1
+    }
+  }
+
+  Console.print("by forecast, pauses: {stopped_well} met it past the minimum, {covered} covered")
+  stopped_well == trials and 100 * covered >= 90 * trials
+}
+
 fn main() -> u8 {
   var results = List<Bool>()
   for memory in [0.0, 0.3, 0.6, 0.9] {
@@ -158,5 +188,6 @@ fn main() -> u8 {
   results.push(is_as_documented(:queue, [88.0, 88.0, 93.0]))
   results.push(is_as_documented(:bell(Bell { memory: 0.99, noise: 5.0 }), [59.0, 89.0, 93.0]))
   results.push(is_as_documented(:pauses, [39.0, 91.0, 95.0]))
+  results.push(minimum_outlasts_pauses())
   if results.has(false) { 1 } else { 0 }
 }
