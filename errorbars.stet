@@ -281,8 +281,43 @@ fn Run.forecast_without_estimate(self, goal: Target, reason: NoEstimate) -> Fore
 // have shown a rare event or a slow drift can pass, so give it a minimum when you start it.
 pub fn Run.meets(self, goal: Target) -> Bool {
   claim result == (@estimate() returns leveled and is_within(leveled, goal))
+  claim if result { @count() >= @minimum }
 
   @forecast(goal) is :met(_)
+}
+
+spec fn Run.without_minimum(self) -> Run { Run { ..self, minimum: 512 } }
+
+// Only claims use this, since they can't make a call that edits.
+fn Run.with_sample(self, sample: F64) -> Run? {
+  var run = self
+  run.add(sample) catch _ { return none }
+  run
+}
+
+// A minimum has no effect on what a run keeps of its samples.
+pub proof fn Run.adds_as_without_minimum(self, sample: F64) {
+  claim if @with_sample(sample) is some(run)
+      and @without_minimum().with_sample(sample) is some(plain) {
+    identical(run.without_minimum(), plain)
+  }
+}
+
+// A minimum holds back the estimate until the run has reached it, and changes no other answer.
+pub proof fn Run.answers_as_without_minimum(self, goal: Target) {
+  spec plain = @without_minimum()
+
+  claim @count() == plain.count() and identical(@mean(), plain.mean())
+  claim identical(@block_counts(), plain.block_counts()) and identical(@levels(), plain.levels())
+  claim if @count() >= @minimum {
+    (@estimate() fails :no_variation) == (plain.estimate() fails :no_variation)
+      and (@estimate() fails :still_growing) == (plain.estimate() fails :still_growing)
+      and if plain.estimate() returns leveled { identical(@estimate(), leveled) }
+  }
+
+  claim if @count() >= @minimum {
+    identical(@forecast(goal), plain.forecast(goal)) and @meets(goal) == plain.meets(goal)
+  }
 }
 
 // Nobody is told to give up on a target that's within a factor of 1,000 of their error.
