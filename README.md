@@ -11,13 +11,14 @@ import local/errorbars { Run }
 import random
 
 fn main() {
-  var rng = random.new(1), x = 0.0, run = Run()
+  var rng = random.new(1), x = 0.0
 
   // A short run can look calmer than its stream is, so set a minimum that suits your system.
+  var run = Run(minimum: 65_536)
+
   // Some streams never level off, so set a budget too.
-  minimum = 65_536
   budget = 10_000_000
-  while run.count() < minimum or (run.count() < budget and not run.meets(:absolute(0.02))) {
+  while run.count() < budget and not run.meets(:absolute(0.02)) {
     for _ in 0..1000 {
       x = 0.9 * x + rng.normal()  // Your simulation's next result goes here.
       run.add(x)
@@ -36,6 +37,7 @@ demo/main.stet lets the forecast steer a Metropolis sampler, and draws the error
 
 | Call | What it does |
 |-|-|
+| `Run()`, `Run(minimum: n)` | Start a run. It's `:too_short` until it has its minimum, which stays fixed, and from then on it answers as it would with none. Every run needs 512 samples, so a minimum from 0 to 512 changes nothing. |
 | `add(sample)`, `add_all(samples)` | Adds samples, in the order they were produced. A NaN or an infinity fails with `NotFinite`, and nothing is added. |
 | `count()`, `mean()` | Give the number of samples and their mean, which is none for an empty run. |
 | `estimate()` | Gives the `mean`, `standard_error`, `effective_samples` and the `block_size` it took. It fails with `:too_short`, `:no_variation` or `:still_growing`. |
@@ -44,20 +46,20 @@ demo/main.stet lets the forecast steer a Metropolis sampler, and draws the error
 | `levels()` | Gives the `block_size`, `blocks` and `standard_error` of each level that has at least 32 blocks. |
 | `block_counts()` | Gives the number of completed blocks at every level. |
 
-A target is `:absolute(error)`, or `:relative(fraction)` of the mean's size. It limits one standard error, so for a 95% interval of ±w, ask for w / 1.96. The number has to be positive and finite, or the program panics, so check one from outside with `Tolerance.of(number)`.
+A target is `:absolute(error)`, or `:relative(fraction)` of the mean's size. It limits one standard error, so for a 95% interval of ±w, ask for w / 1.96. The number has to be positive and finite, or the program panics, so check one from outside with `Tolerance.of(number)`. The same goes for a negative minimum, which `Minimum.of(number)` checks for.
 
 | Forecast | Meaning |
 |-|-|
 | `:met(estimate)` | The run is long enough. |
 | `:needs(more)` | The error has leveled off, and about this many more samples will meet the target. |
-| `:unsettled(more)` | It hasn't leveled off. Add this many, which may not be enough, and ask again. |
+| `:unsettled(more)` | It's too short, or hasn't leveled off. Add this many, which may not be enough, and ask again. |
 | `:no_variation` | The samples are all the same, so there's nothing to forecast from. |
 | `:out_of_reach` | As things stand, it would take more samples than an Int can count, as a relative target does when the mean is 0. |
 
 Adding a sample takes about 10 ns. The other calls look at every level, so ask between batches.
 
 ## When the error has leveled off
-Only levels with at least 32 blocks are used, and a run needs at least 512 samples. The plateau is the first three levels in a row for which all of these hold:
+Only levels with at least 32 blocks are used, and a run needs at least 512 samples, or its minimum if that's more. The plateau is the first three levels in a row for which all of these hold:
 - No later level's error, however far up, is above the first one's by more than chance explains (2.5 standard deviations).
 - The error doesn't dip and climb again: from the first one on, no level's is more than a third above an earlier one's. An error of at most an eighth of the usual one is too small to count as a climb. Rounding alone can make such an error grow, but so can the start of a slow drift, which a short run then misses.
 - The third one's blocks are at least 8 × (g − 1) samples long, where g samples are worth one independent sample.
@@ -77,7 +79,7 @@ An honest bar has the true mean within 1.96 errors in 95% of runs. But the packa
 
 **These aren't worst cases, and no length is safe for every stream.** A rarer pause or a slower signal does as badly in a longer run. A tight target is no protection either: until their first pause, those timings give about 100 ± 0.09 from 512 samples, and their true mean is 105.
 
-So choose a minimum length from what you know of your system, and don't trust `meets` before it. In the table, 65,536 samples hold about 65 pauses, or 650 times the 100 samples that the slow signal takes to fade. Take most care with skewed data, such as latencies and waits, where a few large values make up much of the mean. With very heavy tails, or drift at every time scale, no minimum is enough.
+So choose a minimum length from what you know of your system, and start the run with it. With `Run(minimum: 65_536)`, following the forecast to a 1% target for those timings ends with the true mean within 1.96 errors in 95% of trials. In the table, 65,536 samples hold about 65 pauses, or 650 times the 100 samples that the slow signal takes to fade. Take most care with skewed data, such as latencies and waits, where a few large values make up much of the mean. With very heavy tails, or drift at every time scale, no minimum is enough.
 
 Bell-shaped streams with one plain correlation (memory 0 to 0.9) do well from the start: 92% to 95% at the first estimate, and 94% to 95% in long runs, where the usual bar managed as little as 37%. A milder signal under noise (memory 0.95, noise 2) gave 89% and 94%.
 
@@ -119,13 +121,15 @@ fn main() {
 
 `add(run)` takes a run of any length as it stands, and leaves it unchanged. So after lengthening runs, put them in a new pool. An empty run counts for nothing, but keeps its position. A pool keeps five numbers for each level of its longest run, and none of the runs.
 
+A pool's minimum is the largest of its runs' minimums, leaving out the empty runs, and at least 512. All of its samples count toward that, so a run doesn't have to reach its own first.
+
 | Call | What it does for a pool |
 |-|-|
 | `run_count()` | Gives the number of runs, leaving out the empty ones. |
 | `count()`, `mean()` | Cover every sample, so a longer run weighs more. |
 | `block_counts()` | Adds up the runs' completed blocks. No block spans two runs. |
 | `levels()` | Shows the error within the runs, judged together. A level is used when its blocks, less one for each run that has any, number at least 31. The test for a plateau is the same as a run's, and goes by that number for what chance explains. |
-| `estimate()` | Fails with the first of `:too_short` (under 512 samples in all), `:no_variation` (no run varies within itself), `:still_growing` and `:disagreeing(extremes)`. The last gives the `position` and `mean` of the `lowest` and `highest` runs, and the earliest on a tie. Positions count from 0. |
+| `estimate()` | Fails with the first of `:too_short` (fewer samples in all than the pool's minimum), `:no_variation` (no run varies within itself), `:still_growing` and `:disagreeing(extremes)`. The last gives the `position` and `mean` of the `lowest` and `highest` runs, and the earliest on a tie. Positions count from 0. |
 | `meets(target)` | Says whether there's an estimate, and its error is within the target. |
 | `forecast(target)` | Has a run's cases, which count samples to spread over the existing runs. But if the runs disagree and the target isn't met, it's `:needs_runs(more)`: the rest of 32, or from 32 on, enough to reach runs × (error / allowed error)². |
 
@@ -150,18 +154,23 @@ These are 1,000 trials each, with runs of 1,000 bell-shaped samples (memory 0.5,
 - **Pooling doesn't shrink a warm-up bias that the runs share.** It only narrows the bar around the biased mean, so leave out each run's warm-up.
 - **A few runs can hide a mild disagreement,** as the 4 runs with offsets of 0.1 show. So can short runs beside a long one, as in the last row.
 - **Keep the lengths alike if you can.** If one run has nearly all the samples, the bar depends on how well the others measure its offset. By chance it can then be far too wide: a run of 10 beside one of 50,000, of one steady stream, makes it 30 times too wide, as a root mean square.
-- **The runs still have to outlast the correlation,** since no block spans two. More short runs won't cure `:still_growing`, but longer ones will. If a slow signal doesn't show within the runs, it shows between them, and they disagree although the stream is steady.
+- **The runs still have to outlast the correlation,** since no block spans two. More short runs won't cure `:still_growing`, but longer ones will. If a slow signal doesn't show within the runs, it shows between them, and they disagree although the stream is steady. Short runs can make up a minimum together, so it's no protection against that.
 - A single run's limits hold too: rare events that no run has seen, heavy tails, endless drift and the rounding of the mean.
 
 ## What's proved
 **Counts and memory**
 - Each level counts exactly its completed blocks: after n samples, level k has n / 2^k, rounded down.
-- Only levels that have a block are kept, so there's one for each binary digit of n. A run has four fields for each level, four for itself, and no others.
+- Only levels that have a block are kept, so there's one for each binary digit of n. A run has four fields for each level, five for itself, and no others.
 - A sample is refused exactly when it isn't finite. The refusal names it, and leaves the run as it was.
+
+**The minimum**
+- A run's minimum is the one that it was started with, or 512 if that's more, and adding samples never changes it.
+- Before its minimum, a run has no estimate and meets no target.
+- From its minimum on, its estimate or reason, its forecasts and the targets that it meets are exactly those that it would have with none. Its count, mean, block counts and levels always are.
 
 **The estimate**
 - `levels()` has exactly the levels with 32 blocks or more.
-- There's an estimate exactly when the run has 512 samples, its first level's error is above 0, and its levels have a plateau as defined above. Otherwise the failure names the first of those that's missing.
+- There's an estimate exactly when the run has its minimum, its first level's error is above 0, and its levels have a plateau as defined above. Otherwise the failure names the first of those that's missing.
 - The estimate's error is the widest of any level up to the end of the first plateau, and its `block_size` is that of the plateau's last level.
 - That error is at least the first level's, which is the usual bar, and no level in `levels()` has an error more than a third above it.
 - The error has leveled off in this plain sense too: no level after the plateau's first has an error more than a third above that one's. Nor is it that far above any level in between, unless it's at most an eighth of the usual error.
@@ -169,15 +178,15 @@ These are 1,000 trials each, with runs of 1,000 bell-shaped samples (memory 0.5,
 
 **Targets and forecasts**
 - A target is met exactly when there's an estimate and its error is within the target.
-- A run that has leveled off and misses its target is asked to reach a length of count × (error / allowed error)², rounded up. One that's still growing is asked for the same by its widest error so far, or to double if that's more. One that's too short is asked for the rest of its 512.
+- A run that has leveled off and misses its target is asked to reach a length of count × (error / allowed error)², rounded up. One that's still growing is asked for the same by its widest error so far, or to double if that's more. One that's too short is asked for the rest of its minimum.
 - A forecast that asks for more samples asks for at least one.
 - It's `:no_variation` exactly when `estimate()` fails for that reason, and `:out_of_reach` exactly when that length doesn't fit in an Int. So for a run of up to 10^12 samples, an absolute target of a thousandth of its estimate's error or more is in reach.
 
 **Pools**
-- Adding a run adds its samples to the count, and its completed blocks to each level's. An empty one only takes up a position.
+- Adding a run adds its samples to the count, and its completed blocks to each level's. It raises the pool's minimum, which starts at 512, to the run's if that's more. An empty one only takes up a position.
 - A pool keeps just the levels that its longest run has. It has five fields for each level, a fixed set for itself, and no others.
 - `levels()` has exactly the levels whose blocks, less one for each run that has any, number at least 31.
-- There's an estimate exactly when the pool has 512 samples, its error within the runs is above 0, its levels have a plateau, and it has 32 runs or they don't disagree by the test above. Otherwise the failure names the first of those that's missing.
+- There's an estimate exactly when the pool has its minimum, its error within the runs is above 0, its levels have a plateau, and it has 32 runs or they don't disagree by the test above. Otherwise the failure names the first of those that's missing.
 - The bar is the widest of the first plateau's error, the scatter's and the usual bar, and no level in `levels()` has an error more than a third above it. The effective samples follow from it and the usual bar, as a run's do.
 - Two or more runs that have a plateau never disagree if s is at most 1.06 times the plateau's error, and always do if it's 3 times or more.
 - A target is met exactly when there's an estimate and its error is within the target. So it's met only after the error has leveled off, and never by under 32 runs that disagree.
@@ -190,7 +199,7 @@ These are 1,000 trials each, with runs of 1,000 bell-shaped samples (memory 0.5,
 - That rounding doesn't build up in the mean. test/odd_start.stet checks it after a billion samples.
 - That `add_all` gives the same run as `add`, and that the first level's error is above 0 when the samples vary (NOTES.md has the exception).
 - That steady streams reach a plateau, that trends, jumps and random walks don't, that noise which cancels doesn't hide a drift that shows in the levels, and that a forecast is near what it really takes.
-- How honest the bars are. test/coverage.stet measures the figures above, on eight streams whose true mean and error are known, and fails if one in the table moves by more than a point.
+- How honest the bars are. test/coverage.stet measures the figures above, on eight streams whose true mean and error are known, and fails if one in the table moves by more than a point. It also fails if following the forecast with a minimum covers under 90%.
 - The bytes that a whole run takes. It allocates at most 128 for each level, and test/long_run.stet adds 200 million samples under a limit of 64 KB.
 - That a pool of one run gives exactly that run's answers, and that the order of the runs changes only positions and rounding.
 - The values of a pool's mean, levels and bar, against a model that keeps every sample, and which runs it names as lowest and highest.
@@ -198,5 +207,5 @@ These are 1,000 trials each, with runs of 1,000 bell-shaped samples (memory 0.5,
 - The bytes that a pool takes. test/many_runs.stet pools 5 million runs under a limit of 64 KB.
 
 ## What's checked at run time
-- A target's number has to be positive and finite, as above.
+- A target's number has to be positive and finite, and a minimum can't be negative, as above.
 - A run or a pool panics if its count would pass 2^56.
