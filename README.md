@@ -158,6 +158,8 @@ These are 1,000 trials each, with runs of 1,000 bell-shaped samples (memory 0.5,
 - A single run's limits hold too: rare events that no run has seen, heavy tails, endless drift and the rounding of the mean.
 
 ## What's proved
+The proofs cover the counts, and what's decided from the mean and the errors. That those numbers are right for your samples is only tested: the mean, each level's error, and a pool's scatter and usual bar. Nor is it proved that a plateau gives the true error, that runs which disagree really differ, or that a forecast comes true. The formulas are in floats, with rounding.
+
 **Counts and memory**
 - Each level counts exactly its completed blocks: after n samples, level k has n / 2^k, rounded down.
 - Only levels that have a block are kept, so there's one for each binary digit of n. A run has four fields for each level, five for itself, and no others.
@@ -173,26 +175,25 @@ These are 1,000 trials each, with runs of 1,000 bell-shaped samples (memory 0.5,
 - There's an estimate exactly when the run has its minimum, its first level's error is above 0, and its levels have a plateau as defined above. Otherwise the failure names the first of those that's missing.
 - The estimate's error is the widest of any level up to the end of the first plateau, and its `block_size` is that of the plateau's last level.
 - That error is at least the first level's, which is the usual bar, and no level in `levels()` has an error more than a third above it.
-- The error has leveled off in this plain sense too: no level after the plateau's first has an error more than a third above that one's. Nor is it that far above any level in between, unless it's at most an eighth of the usual error.
-- The effective samples are the count, divided by the square of how many times wider the bar is than the usual one. They're at least 80, and at most the count.
+- When there's an estimate, no level after the plateau's first has an error more than a third above that one's. From there on, the error never climbs by more than a third out of a dip either, unless it stays within an eighth of the usual bar.
+- A run's effective samples are the count, divided by the square of how many times wider the bar is than the usual one. They're at least 80, and at most the count.
 
 **Targets and forecasts**
 - A target is met exactly when there's an estimate and its error is within the target.
 - A run that has leveled off and misses its target is asked to reach a length of count × (error / allowed error)², rounded up. One that's still growing is asked for the same by its widest error so far, or to double if that's more. One that's too short is asked for the rest of its minimum.
 - A forecast that asks for more samples asks for at least one.
-- It's `:no_variation` exactly when `estimate()` fails for that reason, and `:out_of_reach` exactly when that length doesn't fit in an Int. So for a run of up to 10^12 samples, an absolute target of a thousandth of its estimate's error or more is in reach.
+- A forecast is `:no_variation` exactly when `estimate()` fails for that reason, and `:out_of_reach` exactly when the length that it would ask for doesn't fit in an Int. So for a run of up to 10^12 samples, an absolute target of a thousandth of its estimate's error or more is in reach.
 
 **Pools**
 - Adding a run adds its samples to the count, and its completed blocks to each level's. It raises the pool's minimum, which starts at 512, to the run's if that's more. An empty one only takes up a position.
 - A pool keeps just the levels that its longest run has. It has five fields for each level, a fixed set for itself, and no others.
 - `levels()` has exactly the levels whose blocks, less one for each run that has any, number at least 31.
-- There's an estimate exactly when the pool has its minimum, its error within the runs is above 0, its levels have a plateau, and it has 32 runs or they don't disagree by the test above. Otherwise the failure names the first of those that's missing.
-- The bar is the widest of the first plateau's error, the scatter's and the usual bar, and no level in `levels()` has an error more than a third above it. The effective samples follow from it and the usual bar, as a run's do.
-- Two or more runs that have a plateau never disagree if s is at most 1.06 times the plateau's error, and always do if it's 3 times or more.
-- A target is met exactly when there's an estimate and its error is within the target. So it's met only after the error has leveled off, and never by under 32 runs that disagree.
-- The forecast asks for runs in just the cases above, and for the number given there. Otherwise it follows a run's rules. It never asks for less than one sample or run.
-
-**Where the proofs stop.** They take the mean and each level's error as given, and also a pool's s, its scatter's error and its usual bar, so they don't show that those are the right numbers for your samples. Nor do they show that a plateau gives the true error, or that a forecast comes true. Their formulas are in floats, with rounding.
+- There's an estimate exactly when the pool's samples, in all, reach its minimum, its error within the runs is above 0, its levels have a plateau, and its runs either don't disagree or number at least 32. Otherwise the failure names the first of those that's missing. No single run has to reach its minimum, or level off.
+- The bar is the widest of the first plateau's error, the scatter's and the usual bar, and no level in `levels()` has an error more than a third above it.
+- A pool's effective samples come from the same formula as a run's, but they can be far fewer than 80.
+- In a pool that has a plateau, two or more runs disagree exactly when the formula under "Runs disagree" says so. They never do if their scatter, s, is at most 1.06 times the plateau's error, and always do if it's 3 times or more.
+- A target is met exactly when there's an estimate and its error is within the target. So it's met only after the pool's error has leveled off, and never by under 32 runs that disagree.
+- If the runs' disagreement is why there's no estimate, the forecast asks for the rest of 32 runs. If 32 or more disagree and their estimate misses the target, it asks for enough to reach runs × (error / allowed error)², or is `:out_of_reach`. Otherwise it follows a run's rules. It never asks for less than one sample or run.
 
 ## What's only tested
 - The values of the mean and of each level's error, against a model that keeps every sample. That includes huge, tiny and nearly equal samples, sudden outliers, and a run of 300,001.
