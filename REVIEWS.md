@@ -20,3 +20,28 @@ These follow the rules as they're written, but could hurt a user.
 - **A forecast of samples seldom comes true if a few runs hide a disagreement** (NOTES.md has the rule). Of 1,000 pools of README.md's 4 runs with offsets of 0.1, 598 were asked for samples to reach 0.01. Given those, 5 met it, and 537 were asked for runs instead.
 - **One long, quiet run can hide a trend in all the others.** Forty runs that count from 0 to 1,023 are `:still_growing`. With one more, of 300,000 samples of 511.5 ± 1, the pool has leveled off, at 511.5 ± 3.6.
 - **Short runs can make up a minimum together** (NOTES.md's open question). With a minimum of 65,536 and a slow signal (memory 0.999, noise 5), 98% of pools of 1,024 runs of 64 got an estimate, where one run of 65,536 never did. Their bars were honest (96% held the true mean), but my runs each began in the steady state.
+
+## 2027-01-07, at 08fabb7
+I looked where the review above didn't, again from a separate project. I tried 18 steady streams with a known mean, alone and in equal and unequal pools. They included regular pauses, noisy cycles, oscillators, a coarse timer, neighbors that cancel, bursts and noise whose size wanders. I also tried copies of one run, frozen chains, a diverging run, and pools that reach 32 runs by tiny ones. In 600 random pools of mixed sizes (2^-900 to 2^900), the counts, means and levels matched exact arithmetic, to within rounding.
+
+I found two more bugs, both on streams with a repeating pattern. The two above are still open.
+
+### Bugs
+**1. A regular pause makes the bar of an unequal pool far too narrow, so it meets a target that it shouldn't.**
+- Input: pool one run of 50,000, and then 39 of 1,000, with `rng = random.stream(1, trial)`. Each run draws `typical = 100.0 + 0.5 * rng.normal()`, as in README.md's example. Its sample i is `typical + rng.normal() + if i % 100 == 0 { 250.0 } else { 0.0 }`, like a benchmark that flushes at every hundredth call.
+- Right answer: a bar of about 0.27, which is the real scatter of the pool's mean, and the average bar without the pause. The pause adds exactly 2.5 to every run's mean, so it can't make the pool's more certain. NOTES.md's rule 5 has no exception for this, and the ticket for pools (38cf15a) says that the bar covers the scatter of the runs' means, "however unequal their lengths". README.md's limit is for a mild disagreement, but these offsets are 16 times a short run's real error.
+- What it did, in trials 0 to 999: the bar averaged 0.095. The true mean, 102.5, was within 1.96 errors in 48% of them, and over 5 errors away in 55. A target of 0.1 was met in 915, and in none without the pause. Trial 36 gives 102.96 ± 0.083, and 100.46 ± 0.32 without it. With 8 runs of 10,000 and 32 of 1,000, the pause took coverage from 92% to 81%. Equal lengths were safe.
+- With no random numbers: take a run of 2^20 around 101, and 39 of 1,024 around 99 and 101 in turn. If the samples alternate 1 below and 1 above, the bar is 0.975. If they alternate by 48, every run's mean is the same as before, but the bar is 0.046, and meets 0.05.
+
+**2. A cycle makes a run's bar over ten times too wide, and its forecast over a hundred times too long.** This one errs on the safe side.
+- Input: 1,440,000 samples, of which sample i is `100.0 + (tau * F64(i) / 1440.0).sin() + rng.normal()`, with `rng = random.stream(1, 0)`. That's a daily cycle, sampled each minute. The target is `:absolute(0.001)`.
+- Right answer: a bar of about 0.001. Whole cycles add nothing to the mean, so its real error is 0.00083, and the usual bar is 0.00102. Rule 5 says that the bar is "about as wide as the real scatter of the mean". NOTES.md lets a run's bar be too wide only where it's "still the usual one".
+- What it did: 100.0008 ± 0.0108, and `:needs(165315367)`. Without the cycle, the same mean meets the target at once. Length doesn't cure it: I followed the forecast to 167 million samples, where the top six levels were flat at 0.00008 to 0.00009, and the bar was 0.001. With a period of 100 and noise of 0.1, the bar was 34 times too wide.
+- README.md's "widest of any level up to the plateau's end" does give this answer, so that sentence and rule 5 conflict here. If the owner wants it this wide, rule 5 needs the exception.
+
+### For the owner to decide
+These follow the rules as they're written, but could hurt a user.
+- **Tiny runs count toward the 32.** Two runs of 10,000 (noise 1, offsets 0.5) disagreed in 949 of 1,000 trials, and asked for 30 more. Thirty runs of one sample each then got all 949 a bar. It held the true mean in 73%, and was over 5 errors off in 8%. README.md warns of a hidden disagreement, but this one had been found.
+- **Frozen chains count as evidence.** I pooled one run of 10,000 (memory 0.5, size 1, true mean 0) with seven as long that never left their start of 0.02. There was an estimate in 580 of 1,000 trials, and none held the true mean. One such run with 31 frozen at 5 got one in 594. A pool is `:no_variation` only if every run is frozen.
+- **Launches that share a seed aren't noticed.** Forty copies of one run of 1,000 independent samples got an estimate in 656 of 1,000 trials, with a bar six times too narrow (30% held the true mean). README.md does ask for independent runs, but it's an easy slip, and their means are all exactly equal.
+- **`:out_of_reach` can be a passing accident.** With samples of ±1, of which 52% are +1, a relative target of 10% takes about 62,000. At 512 samples, 237 of 10,000 trials had a mean of exactly 0, and were `:out_of_reach`. A loop like the demo's gives up there.
