@@ -274,6 +274,20 @@ test "a run that outweighs the rest keeps its share of their scatter" {
   expect estimate.standard_error.is_near(5.0 / 2.0, 0.5)
 }
 
+test "samples that alternate widely don't hide the scatter beside a long run" {
+  swing = each(1.0, 48.0)
+  swings = List.filled_by(1 << 20, i => if i % 2 == 0 { -swing } else { swing })
+  var pool = pool_of([swings.map(sample => 101.0 + sample)])
+  for i in 0..39 {
+    center = if i % 2 == 0 { 99.0 } else { 101.0 }
+    pool.add(run_of(swings[..1024].map(sample => center + sample)))
+  }
+
+  estimate = pool.estimate()
+  expect estimate.mean.is_near(100.9624, 0.00005) and 0.9 <= estimate.standard_error <= 1.1
+  expect not pool.meets(:absolute(0.05))
+}
+
 test "a small scatter around a large value keeps its digits" {
   // Floats near 1e15 are an eighth apart, which is more than these runs' means are.
   runs =
