@@ -288,6 +288,19 @@ test "samples that alternate widely don't hide the scatter beside a long run" {
   expect not pool.meets(:absolute(0.05))
 }
 
+type Pattern = List<i8> where 2 <= it.size <= 64
+
+test "a pattern that cancels within each run doesn't narrow the bar" (seed: u32, pattern: Pattern) {
+  // Every run has whole cycles, so the pattern shifts their means alike.
+  short = 128.round_up(pattern.size)
+  runs = shifted_runs(seed, [64 * short] + List.filled(31, short), each(1.0, 5.0))
+  patterned =
+    runs.map(run => List.filled_by(run.size, i => run[i] + F64(pattern[i % pattern.size])))
+  plain = pool_of(runs).estimate() catch _ { return }
+  estimate = pool_of(patterned).estimate() catch _ { return }
+  expect estimate.standard_error >= 0.9 * plain.standard_error
+}
+
 test "a small scatter around a large value keeps its digits" {
   // Floats near 1e15 are an eighth apart, which is more than these runs' means are.
   runs =
