@@ -135,6 +135,8 @@ A pool's minimum is the largest of its runs' minimums, leaving out the empty run
 
 **The bar** is the widest of the plateau's error, the usual bar of all the samples, and the error that the scatter of the runs' means implies. For equal lengths, that's the means' standard deviation over the square root of their number. For unequal ones, the scatter that the levels don't explain is taken as an offset in each run, which a longer run doesn't average away (DerSimonian and Laird's estimate).
 
+A pattern that cancels in longer blocks, such as a regular pause, explains none of that scatter. So where the error falls from one level to a later one by more than chance explains, only the part that lasts is counted: the rate at which the variance of a block's sum grows between the two. With one run of 50,000 timings and 39 of 1,000 (noise 1, offsets 0.5), the bar averages 0.27, with or without a pause of 250 in every hundredth.
+
 **Runs disagree** if s > e × (1.06 + 2.5 × √(0.5 / (runs − 1) + 0.5 / d)), where e is the plateau's error, and d is the blocks of its last level, less one for each run that has any. s² is the sum of each run's length times its mean's squared distance from the pool's, divided by (runs − 1) × count. So s has to be about 2.8 times e for 2 runs, and 1.4 times for 31. Under 32 runs are too few to measure their scatter, so such a pool has no estimate. From 32 runs on, it gets its bar.
 
 ### How honest a pool's bar is
@@ -149,11 +151,12 @@ These are 1,000 trials each, with runs of 1,000 bell-shaped samples (memory 0.5,
 | 40 | 0.5 | 99% | 99% | 94% |
 | 40, one of them of 50,000 | 0.5 | 99% | 99% | 100% |
 | 4 | 0.1 | 62% | 36% | 82% |
-| 39 of 100, and one of 50,000 | 0.03 | 99% | 0.6% | 74% |
+| 39 of 100, and one of 50,000 | 0.03 | 99% | 0.6% | 75% |
 
 - **Pooling doesn't shrink a warm-up bias that the runs share.** It only narrows the bar around the biased mean, so leave out each run's warm-up.
 - **A few runs can hide a mild disagreement,** as the 4 runs with offsets of 0.1 show. So can short runs beside a long one, as in the last row.
 - **Keep the lengths alike if you can.** If one run has nearly all the samples, the bar depends on how well the others measure its offset. By chance it can then be far too wide: a run of 10 beside one of 50,000, of one steady stream, makes it 30 times too wide, as a root mean square.
+- **A pattern has to show that it cancels.** That takes a run that's some 50 cycles long, or shorter ones that each hold several cycles. Otherwise it passes for noise, and can hide offsets that are smaller than it beside a longer run. Equal lengths are safe.
 - **The runs still have to outlast the correlation,** since no block spans two. More short runs won't cure `:still_growing`, but longer ones will. If a slow signal doesn't show within the runs, it shows between them, and they disagree although the stream is steady. Short runs can make up a minimum together, so it's no protection against that.
 - A single run's limits hold too: rare events that no run has seen, heavy tails, endless drift and the rounding of the mean.
 
@@ -205,6 +208,7 @@ The proofs cover the counts, and what's decided from the mean and the errors. Th
 - That a pool of one run gives exactly that run's answers, and that the order of the runs changes only positions and rounding.
 - The values of a pool's mean, levels and bar, against a model that keeps every sample, and which runs it names as lowest and highest.
 - How honest a pool's bar is, and that runs of one steady stream disagree in under one pool in a hundred. test/pool_coverage.stet measures both on bell-shaped streams, and fails if a figure in its table moves by more than a point.
+- That a pattern which cancels within each run doesn't narrow a pool's bar, on drawn patterns. test/pool_timings.stet measures the bar under regular pauses.
 - The bytes that a pool takes. test/many_runs.stet pools 5 million runs under a limit of 64 KB.
 
 ## What's checked at run time

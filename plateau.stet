@@ -112,6 +112,35 @@ pub fn up_to_plateau(levels: [Level]) -> [Level]? {
   none
 }
 
+// Returns the error that's sure to be in a run of 1, 2, 4, ... samples, up to the size of the
+// blocks at the plateau's end. It's the widest up to that length, less what longer blocks show to
+// cancel.
+pub fn lasting_errors(levels: [Level], end: Size) -> List<F64> {
+  require end < levels.size
+
+  claim result.size == end + 1
+
+  var errors = List.filled_by(end + 1, k => widest_error(levels[..k + 1]))
+  for k, later in levels {
+    for base in levels[..k] {
+      left = error_left_after_fall(base, later) else continue
+      for edit error in errors[..min(k, end) + 1] { error = min(error, left) }
+    }
+  }
+
+  errors
+}
+
+// Returns none unless the error falls by more than chance explains. The later level may still hold
+// some of the pattern that's canceling. But a pattern adds no more to a long block's sum than to a
+// short one's, so what lasts is the rate at which the variance of that sum grows.
+fn error_left_after_fall(base: Level, later: Level) -> F64? {
+  ratio = later.standard_error / base.standard_error
+  if not (ratio < 1.0 - chance_growth(base, later)) { return none }
+  (short, long) = (F64(base.block_size), F64(later.block_size))
+  base.standard_error * max((ratio * ratio * long - short) / (long - short), 0.0).sqrt()
+}
+
 // The plateau as README.md defines it. The numbers are written out, so that a change to one of the
 // constants above can't change the claims too.
 pub spec fn plateau_ends_at(levels: [Level], end: Int) -> Bool {

@@ -1,10 +1,12 @@
-// Returns the error at the plateau of levels with these errors, of which the last has 32 blocks.
-fn plateau_error(errors: [F64]) -> F64? {
-  levels = List.filled_by(errors.size, k => {
+// Returns levels with these errors, of which the last has 32 blocks.
+fn levels_of(errors: [F64]) -> List<Level> {
+  List.filled_by(errors.size, k => {
     Level { block_size: 1 << k, blocks: 32 << (errors.size - 1 - k), standard_error: errors[k] }
   })
+}
 
-  up_to_plateau(levels).map(used => widest_error(used))
+fn plateau_error(errors: [F64]) -> F64? {
+  up_to_plateau(levels_of(errors)).map(used => widest_error(used))
 }
 
 test "a plateau takes three levels" {
@@ -46,4 +48,20 @@ test "flat levels don't count until their blocks outlast the correlation" {
   // Four samples are worth one here, so blocks have to be at least 24 long.
   expect plateau_error([1.0, 1.4, 2.0, 2.0, 2.0]) is none
   expect plateau_error([1.0, 1.4, 2.0, 2.0, 2.0, 2.0]) == 2.0
+}
+
+test "an error lasts unless it falls by more than chance explains" {
+  expect lasting_errors(levels_of([1.0, 1.2, 1.1, 1.1, 0.9]), end: 2) == [1.0, 1.2, 1.2]
+  expect lasting_errors(levels_of([1.0, 0.0, 0.0, 0.0, 0.0]), end: 2) == [0.0, 0.0, 0.0]
+}
+
+test "what's left of a pattern in the longest blocks doesn't last" {
+  // Each variance is 1, plus a part that halves at each level.
+  levels = levels_of([17.0, 9.0, 5.0, 3.0, 2.0].map(variance => variance.sqrt()))
+  expect lasting_errors(levels, end: 2).all(error => error.is_near(1.0, 1e-9))
+}
+
+test "a dip lowers the error only of runs that are no longer than its blocks" {
+  expect lasting_errors(levels_of([1.0, 0.5, 0.8, 1.0, 1.0, 1.0]), end: 5)[3..] == [1.0, 1.0, 1.0]
+  expect lasting_errors(levels_of([1.0, 0.5, 0.8, 1.0, 1.0, 1.0]), end: 5)[..2] == [0.0, 0.0]
 }

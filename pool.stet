@@ -221,7 +221,8 @@ pub fn Pool.estimate(self) -> Estimate fails NoPoolEstimate {
   claim if succeeds {
     any end, level in @levels() {
       used = @levels_as_one_run()[..end + 1]
-      scatter = @between.scatter_error(widest_error(used), @within.shares_of(used))
+      shares = @within.shares_of(@levels_as_one_run(), end)
+      scatter = @between.scatter_error(widest_error(used), shares)
       level.block_size == result.block_size
         and @ends_first_plateau(end)
         and stops_growing_by(@levels_as_one_run(), end)
@@ -249,7 +250,7 @@ pub fn Pool.estimate(self) -> Estimate fails NoPoolEstimate {
   }
 
   usual = @usual_error()
-  scatter = @between.scatter_error(widest_error(used), @within.shares_of(used))
+  scatter = @between.scatter_error(widest_error(used), @within.shares_of(levels, used.size - 1))
   standard_error = max(max(widest_error(used), scatter), usual)
   proof covers_every_level(levels, used.size - 1, standard_error)
   widening = standard_error / usual

@@ -2,7 +2,7 @@
 // differences between runs don't show here.
 
 import ./ladder { Ladder, counts_are_exact }
-import ./plateau { Level, widest_error }
+import ./plateau { Level, lasting_errors, widest_error }
 import ./scale { Scale }
 
 // A summary of one level's completed blocks, in all the runs.
@@ -81,27 +81,27 @@ pub fn Within.varies(self) -> Bool {
 }
 
 // A run that's shorter than the plateau's blocks has only felt part of the correlation, so its mean
-// scatters less than the plateau's error implies. Each run has a share of that variance, up to 1.
+// scatters less than the plateau's error implies. So does one in which a pattern has canceled. Each
+// run has a share of that variance, up to 1.
 pub data Shares { total: F64 = 0.0, mean_by_length: F64 = 0.0 }
 
 // A run's share is read off a straight line between the levels on either side of its length.
-pub fn Within.shares_of(self, plateau: [Level]) -> Shares {
+pub fn Within.shares_of(self, levels: [Level], end: Size) -> Shares {
+  require end < levels.size
+
+  plateau_error = widest_error(levels[..end + 1])
+  by_level = lasting_errors(levels, end).map(error => (error / plateau_error).powi(2))
   var shares = Shares {}
   for k, tally in @tallies {
     runs = F64(tally.runs - (@tallies.get(k + 1)?.runs else 0))
-    share = share_at(plateau, k)
-    rise = share_at(plateau, k + 1) - share
+    share = by_level[min(k, end)]
+    rise = by_level[min(k + 1, end)] - share
     shares.total += share * runs + rise * (tally.lengths.ldexp(-k) - runs)
     by_length = share * tally.lengths + rise * (tally.squared_lengths.ldexp(-k) - tally.lengths)
     shares.mean_by_length += by_length / F64(@count)
   }
 
   shares
-}
-
-fn share_at(plateau: [Level], k: Size) -> F64 {
-  if k >= plateau.size { return 1.0 }
-  (widest_error(plateau[..k + 1]) / widest_error(plateau)).powi(2)
 }
 
 // It holds nothing but its count, its scale, and five numbers for each level.

@@ -34,11 +34,11 @@ fn Setup.pool(self, edit rng: Rng) -> Pool {
 
 // These are percentages of the trials, except that `covered` is one of those that were answered.
 // `width` is the typical bar over the real scatter of the mean, each as a root mean square.
-data Score { answered: F64, disagreed: F64, covered: F64, width: F64 }
+data Score { answered: F64, disagreed: F64, covered: F64, width: F64, average_bar: F64 }
 
 // Prints how the pools did, and returns that.
 fn score(setup: Setup) -> Score {
-  var answered = 0.0, disagreed = 0.0, covered = 0.0, bars = 0.0, misses = 0.0
+  var answered = 0.0, disagreed = 0.0, covered = 0.0, bars = 0.0, squared_bars = 0.0, misses = 0.0
   for trial in 0..trials {
     var rng = random.stream(1, trial)
     pool = setup.pool(edit rng)
@@ -46,7 +46,8 @@ fn score(setup: Setup) -> Score {
     estimate = pool.estimate() catch _ { continue }
     answered += 1.0
     if estimate.mean.abs() <= 1.96 * estimate.standard_error { covered += 1.0 }
-    bars += estimate.standard_error.powi(2)
+    bars += estimate.standard_error
+    squared_bars += estimate.standard_error.powi(2)
     misses += estimate.mean.powi(2)
   }
 
@@ -54,7 +55,8 @@ fn score(setup: Setup) -> Score {
     answered: 100.0 * answered / F64(trials),
     disagreed: 100.0 * disagreed / F64(trials),
     covered: (100.0 * covered / answered).round_to(1),
-    width: (bars / misses).sqrt().round_to(2),
+    width: (squared_bars / misses).sqrt().round_to(2),
+    average_bar: (bars / answered).round_to(4),
   }
 
   Console.print("{setup}: {measured}")
@@ -63,7 +65,7 @@ fn score(setup: Setup) -> Score {
 
 // Of pools of one steady stream, at most one in a hundred may disagree.
 fn is_steady(setup: Setup) -> Bool {
-  Score { answered, disagreed, covered, width } = score(setup)
+  Score { answered, disagreed, covered, width, .. } = score(setup)
   answered >= 90.0 and disagreed <= 1.0 and 92.0 <= covered <= 99.0 and 0.9 <= width <= 1.3
 }
 
@@ -104,6 +106,9 @@ fn main() -> u8 {
   // This offset is too mild to be seen as disagreement in most pools, but it's most of the error.
   results.push(covers_offsets(Setup { runs: 40, long_run: 50_000, offset: 0.03 }))
 
+  // Without offsets, the levels explain the short runs' scatter, so it hardly widens the bar.
+  results.push(score(Setup { runs: 40, long_run: 50_000 }).average_bar < 0.012)
+
   // These short runs scatter less than the plateau's error implies, even with their offsets.
   for length in [10, 15] {
     setup = Setup { runs: 100, length, long_run: 50_000, memory: 0.9, offset: 0.5 }
@@ -122,7 +127,7 @@ fn main() -> u8 {
       Setup { runs: 40, length: 100, long_run: 50_000, offset: 0.03 },
       99.0,
       0.6,
-      74.0,
+      75.0,
     ),
   ]
 

@@ -221,26 +221,44 @@ test "for equal lengths, the bar is the widest of three" (seed: u32, count: RunC
   expect is_close(estimate.effective_samples, F64(count * n) * (usual / widest).powi(2))
 }
 
-// Returns the variance that the levels give to the mean of one run of this length.
-fn plain_variance(levels: [Level], count: Size, length: Size) -> F64 {
-  var k = 0
-  while 2 << k <= length { k += 1 }
-  [below, above] = [k + 1, k + 2].map(end => {
-    levels.first_items(end).map(level => level.standard_error).max() else panic("there are levels")
-  }) else panic("there are two")
+// Returns the squared error that the levels give to runs whose length is `size`, a power of two.
+fn plain_lasting(runs: [List<F64>], levels: [Level], size: Int) -> F64 {
+  squared = levels.map(level => level.standard_error.powi(2))
+  sums = levels.map(level => level.standard_error.powi(2) * F64(level.block_size))
+  freedom = levels.map(level => F64(level.blocks - runs.count(run => run.size >= level.block_size)))
+  var lasting = squared[..levels.count(level => level.block_size <= size)].max() else panic("none")
+  for j, later in levels {
+    for i, base in levels[..j] {
+      chance = 2.5 * (0.5 / freedom[j] - 0.5 / freedom[i]).sqrt()
+      if later.block_size >= size and later.standard_error < (1.0 - chance) * base.standard_error {
+        lasting = min(lasting, (sums[j] - sums[i]) / F64(later.block_size - base.block_size))
+      }
+    }
+  }
 
-  toward_above = F64(length) / F64(1 << k) - 1.0
-  ((1.0 - toward_above) * below * below + toward_above * above * above) * F64(count) / F64(length)
+  max(lasting, 0.0)
+}
+
+// Returns the variance that the levels give to the mean of one run of this length.
+fn plain_variance(runs: [List<F64>], levels: [Level], block_size: Int, length: Size) -> F64 {
+  var size = 1
+  while 2 * size <= length { size *= 2 }
+  below = plain_lasting(runs, levels, min(size, block_size))
+  above = plain_lasting(runs, levels, min(2 * size, block_size))
+  toward_above = F64(length) / F64(size) - 1.0
+  count = runs.sum(run => run.size)
+  ((1.0 - toward_above) * below + toward_above * above) * F64(count) / F64(length)
 }
 
 // Finds the variance of the runs' offsets that would give the scatter that their means have.
-fn plain_scatter_error(runs: [List<F64>], levels: [Level]) -> F64 {
+fn plain_scatter_error(runs: [List<F64>], block_size: Int) -> F64 {
+  levels = plain_levels(runs)
   all = runs.flat_map(samples => samples)
   center = plain_mean(all)
   var unexplained = 0.0, per_offset = 0.0, own = 0.0, kept = 0.0
   for run in runs.filter(run => not run.is_empty()) {
     weight = F64(run.size) / F64(all.size)
-    variance = plain_variance(levels, all.size, run.size)
+    variance = plain_variance(runs, levels, block_size, run.size)
     unexplained += weight * ((plain_mean(run) - center).powi(2) - (1.0 - weight) * variance)
     per_offset += weight * (1.0 - weight)
     own += weight * weight * variance
@@ -253,11 +271,13 @@ fn plain_scatter_error(runs: [List<F64>], levels: [Level]) -> F64 {
 type Lengths = List<Length> where it.size <= 40
 
 test "for any lengths, the bar agrees with the model" (seed: u32, lengths: Lengths) {
+  pause = each(0.0, 10.0)
   runs = shifted_runs(seed, [each(1000, 8000)] + copy lengths, each(0.0, 0.05, 0.5))
+    .map(run => List.filled_by(run.size, i => run[i] + if i % 5 == 0 { pause } else { 0.0 }))
   estimate = pool_of(runs).estimate() catch _ { return }
   levels = plain_levels(runs).filter(level => level.block_size <= estimate.block_size)
   errors = levels.map(level => level.standard_error)
-    + [plain_usual_error(runs), plain_scatter_error(runs, levels)]
+    + [plain_usual_error(runs), plain_scatter_error(runs, estimate.block_size)]
   expect errors.max() is some(widest) and is_close(estimate.standard_error, widest)
 }
 
