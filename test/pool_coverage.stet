@@ -3,8 +3,6 @@
 import errorbars { Pool, Run }
 import random { Rng }
 
-const trials = 1000
-
 // Runs of a bell-shaped stream of size 1, which keeps the fraction `memory` of its previous value.
 // Each is shifted by its own bell-shaped offset.
 data Setup {
@@ -13,6 +11,7 @@ data Setup {
   long_run: Size = 0,  // If this isn't 0, it's the length of one of the runs.
   memory: F64 = 0.5,
   offset: F64 = 0.0,
+  trials: Size = 1000,
 }
 
 fn Setup.pool(self, edit rng: Rng) -> Pool {
@@ -39,7 +38,7 @@ data Score { answered: F64, disagreed: F64, covered: F64, width: F64, average_ba
 // Prints how the pools did, and returns that.
 fn score(setup: Setup) -> Score {
   var answered = 0.0, disagreed = 0.0, covered = 0.0, bars = 0.0, squared_bars = 0.0, misses = 0.0
-  for trial in 0..trials {
+  for trial in 0..setup.trials {
     var rng = random.stream(1, trial)
     pool = setup.pool(edit rng)
     if pool.forecast(:absolute(1e-6)) is :needs_runs(_) { disagreed += 1.0 }
@@ -52,8 +51,8 @@ fn score(setup: Setup) -> Score {
   }
 
   measured = Score {
-    answered: 100.0 * answered / F64(trials),
-    disagreed: 100.0 * disagreed / F64(trials),
+    answered: 100.0 * answered / F64(setup.trials),
+    disagreed: 100.0 * disagreed / F64(setup.trials),
     covered: (100.0 * covered / answered).round_to(1),
     width: (squared_bars / misses).sqrt().round_to(2),
     average_bar: (bars / answered).round_to(4),
@@ -72,6 +71,12 @@ fn is_steady(setup: Setup) -> Bool {
 fn covers_offsets(setup: Setup) -> Bool {
   Score { answered, covered, width, .. } = score(setup)
   answered >= 90.0 and covered >= 90.0 and width.is_near(1.0, 0.2)
+}
+
+// Each of these pools has runs that level off in a pool of 40.
+fn keeps_its_estimate(setup: Setup) -> Bool {
+  Score { answered, covered, .. } = score(setup)
+  answered >= 90.0 and covered.is_near(95.0, 3.0)
 }
 
 // Returns true if this row of README.md's table is still true, to within a point.
@@ -98,6 +103,14 @@ fn main() -> u8 {
   // also makes the test for a plateau stricter, so fewer of these get an estimate.
   many = score(Setup { runs: 1000, length: 400 })
   results.push(many.answered >= 75.0 and many.disagreed <= 1.0 and 92.0 <= many.covered <= 99.0)
+
+  for runs in [200, 640] {
+    results.push(keeps_its_estimate(Setup { runs, memory: 0.9, offset: 0.5, trials: 400 }))
+  }
+
+  for runs in [1000, 5000] {
+    results.push(keeps_its_estimate(Setup { runs, length: 200, trials: 400 }))
+  }
 
   results.push(score(Setup { runs: 8, offset: 0.5 }).disagreed >= 90.0)
   results.push(covers_offsets(Setup { runs: 40, offset: 0.5 }))

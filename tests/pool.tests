@@ -440,6 +440,13 @@ test "32 runs that disagree can meet a target, and otherwise ask for more runs" 
   expect pool.forecast(:absolute(1e-300)) == :out_of_reach
 }
 
+test "adding the runs that the forecast asks for keeps the estimate" {
+  offsets = correlated(0, 1000, 0.0)
+  runs = List.filled_by(1000, i => correlated(i + 1, 1000, 0.9).map(x => x + 0.5 * offsets[i]))
+  :needs_runs(more) = pool_of(runs[..40]).forecast(:absolute(0.02)) else panic("they disagree")
+  expect pool_of(runs[..40 + more]).estimate().standard_error.is_near(0.02, 0.004)
+}
+
 test "a pool meets no target before its error levels off" {
   growing = pool_of(ramps())
   expect not growing.meets(:absolute(F64.max_value()))
