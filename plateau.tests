@@ -65,3 +65,26 @@ test "a dip lowers the error only of runs that are no longer than its blocks" {
   expect lasting_errors(levels_of([1.0, 0.5, 0.8, 1.0, 1.0, 1.0]), end: 5)[3..] == [1.0, 1.0, 1.0]
   expect lasting_errors(levels_of([1.0, 0.5, 0.8, 1.0, 1.0, 1.0]), end: 5)[..2] == [0.0, 0.0]
 }
+
+// Returns the levels that this many runs are expected to have, if the top level has 3 blocks in
+// each. `variance` gives the variance of a block's mean times its size.
+fn pooled_levels(runs: Size, top: Size, variance: fn(F64) -> F64) -> List<Level> {
+  List.filled_by(top + 1, k => {
+    blocks = runs * ((3 << (top - k)) - 1) + 1
+    Level { block_size: 1 << k, blocks, standard_error: variance(F64(1 << k)).sqrt() }
+  })
+}
+
+fn correlated_variance(memory: F64, size: F64) -> F64 {
+  (1.0 + memory) / (1.0 - memory)
+    - 2.0 * memory * (1.0 - memory.pow(size)) / (size * (1.0 - memory).powi(2))
+}
+
+type Top = Int where 2 <= it <= 12
+
+test "runs that level off in a pool of 40 do in any larger one" (memory: u8, top: Top, more: u32) {
+  variance = correlated_variance(F64(memory) / 256.0, _)
+  if up_to_plateau(pooled_levels(40, top, variance)) is none { return }
+  runs = 40 + Int(more)
+  expect up_to_plateau(pooled_levels(runs, top, variance)) is not none
+}
