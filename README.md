@@ -128,10 +128,17 @@ A pool's minimum is the largest of its runs' minimums, leaving out the empty run
 | `run_count()` | Gives the number of runs, leaving out the empty ones. |
 | `count()`, `mean()` | Cover every sample, so a longer run weighs more. |
 | `block_counts()` | Adds up the runs' completed blocks. No block spans two runs. |
-| `levels()` | Shows the error within the runs, judged together. A level is used when its blocks, less one for each run that has any, number at least 31. The test for a plateau is the same as a run's, and goes by that number for what chance explains. |
+| `levels()` | Shows the error within the runs, judged together. A level is used when its blocks, less one for each run that has any, number at least 31. The test for a plateau is a run's, and goes by that number for what chance explains. Over 32 runs have a second way to pass, as below. |
 | `estimate()` | Fails with the first of `:too_short` (fewer samples in all than the pool's minimum), `:no_variation` (no run varies within itself), `:still_growing` and `:disagreeing(extremes)`. The last gives the `position` and `mean` of the `lowest` and `highest` runs, and the earliest on a tie. Positions count from 0. |
 | `meets(target)` | Says whether there's an estimate, and its error is within the target. |
 | `forecast(target)` | Has a run's cases, which count samples to spread over the existing runs. But if the runs disagree and the target isn't met, it's `:needs_runs(more)`: the rest of 32, or from 32 on, enough to reach runs × (error / allowed error)². |
+
+**With over 32 runs,** chance explains so little that the last of a fading correlation would count as growth. So if such a pool has no plateau by a run's test, its last three levels are one if they meet that test's other two conditions, and the error of each of the last two is above the first one's by no more than any of these:
+- What chance would explain in 32 runs, which is √(runs / 32) times what it explains in this pool.
+- What chance explains, plus twice the fraction by which the error grew from the level before the first, if there is one. A trend's growth speeds up, so it fails this.
+- A third.
+
+So runs of 1,000 samples with memory 0.9 level off in a pool of 640, as they do in one of 40.
 
 **The bar** is the widest of the plateau's error, the usual bar of all the samples, and the error that the scatter of the runs' means implies. For equal lengths, that's the means' standard deviation over the square root of their number. For unequal ones, the scatter that the levels don't explain is taken as an offset in each run, which a longer run doesn't average away (DerSimonian and Laird's estimate).
 
@@ -146,18 +153,18 @@ These are 1,000 trials each, with runs of 1,000 bell-shaped samples (memory 0.5,
 |-|-:|-:|-:|-:|
 | 4 | 0 | 98% | 0.3% | 97% |
 | 20 | 0 | 99% | 0.3% | 95% |
-| 100 | 0 | 99% | 0.1% | 95% |
+| 100 | 0 | 100% | 0.1% | 95% |
 | 8 | 0.5 | 0% | 99% | |
-| 40 | 0.5 | 99% | 99% | 94% |
+| 40 | 0.5 | 100% | 100% | 94% |
 | 40, one of them of 50,000 | 0.5 | 99% | 99% | 100% |
 | 4 | 0.1 | 62% | 36% | 82% |
 | 39 of 100, and one of 50,000 | 0.03 | 99% | 0.6% | 75% |
 
-- **Pooling doesn't shrink a warm-up bias that the runs share.** It only narrows the bar around the biased mean, so leave out each run's warm-up.
+- **Pooling doesn't shrink a warm-up bias that the runs share.** It only narrows the bar around the biased mean, so leave out each run's warm-up. A trend that's too faint to show in 32 runs can pass for a fading correlation in any number.
 - **A few runs can hide a mild disagreement,** as the 4 runs with offsets of 0.1 show. So can short runs beside a long one, as in the last row.
 - **Keep the lengths alike if you can.** If one run has nearly all the samples, the bar depends on how well the others measure its offset. By chance it can then be far too wide: a run of 10 beside one of 50,000, of one steady stream, makes it 30 times too wide, as a root mean square.
 - **A pattern has to show that it cancels.** That takes a run that's some 50 cycles long, or shorter ones that each hold several cycles. Otherwise it passes for noise, and can hide offsets that are smaller than it beside a longer run. Equal lengths are safe.
-- **The runs still have to outlast the correlation,** since no block spans two. More short runs won't cure `:still_growing`, but longer ones will. If a slow signal doesn't show within the runs, it shows between them, and they disagree although the stream is steady. Short runs can make up a minimum together, so it's no protection against that.
+- **The runs still have to outlast the correlation,** since no block spans two. More short runs seldom cure `:still_growing`, but longer ones will. More runs can still bring it on, if they reveal a faint trend that the runs share, or a faint signal that's about as slow as a run is long. If a slow signal doesn't show within the runs, it shows between them, and they disagree although the stream is steady. Short runs can make up a minimum together, so it's no protection against that.
 - A single run's limits hold too: rare events that no run has seen, heavy tails, endless drift and the rounding of the mean.
 
 ## What's proved
@@ -191,7 +198,8 @@ The proofs cover the counts, and what's decided from the mean and the errors. Th
 - Adding a run adds its samples to the count, and its completed blocks to each level's. It raises the pool's minimum, which starts at 512, to the run's if that's more. An empty one only takes up a position.
 - A pool keeps just the levels that its longest run has. It has five fields for each level, a fixed set for itself, and no others.
 - `levels()` has exactly the levels whose blocks, less one for each run that has any, number at least 31.
-- There's an estimate exactly when the pool's samples, in all, reach its minimum, its error within the runs is above 0, its levels have a plateau, and its runs either don't disagree or number at least 32. Otherwise the failure names the first of those that's missing. No single run has to reach its minimum, or level off.
+- There's an estimate exactly when the pool's samples, in all, reach its minimum, its error within the runs is above 0, its levels have a plateau (by a run's test or, with over 32 runs, by the second one), and its runs either don't disagree or number at least 32. Otherwise the failure names the first of those that's missing. No single run has to reach its minimum, or level off.
+- However many runs there are, no level after the plateau's first has an error more than a third above that one's.
 - The bar is the widest of the first plateau's error, the scatter's and the usual bar, and no level in `levels()` has an error more than a third above it.
 - A pool's effective samples come from the same formula as a run's, but they can be far fewer than 80.
 - In a pool that has a plateau, two or more runs disagree exactly when the formula under "Runs disagree" says so. They never do if their scatter, s, is at most 1.06 times the plateau's error, and always do if it's 3 times or more.
@@ -209,6 +217,7 @@ The proofs cover the counts, and what's decided from the mean and the errors. Th
 - The values of a pool's mean, levels and bar, against a model that keeps every sample, and which runs it names as lowest and highest.
 - How honest a pool's bar is, and that runs of one steady stream disagree in under one pool in a hundred. test/pool_coverage.stet measures both on bell-shaped streams, and fails if a figure in its table moves by more than a point.
 - That a pattern which cancels within each run doesn't narrow a pool's bar, on drawn patterns. test/pool_timings.stet measures the bar under regular pauses.
+- That runs which level off in a pool of 40 do in a larger one, if they have one plain correlation, and that many runs which share a trend don't.
 - The bytes that a pool takes. test/many_runs.stet pools 5 million runs under a limit of 64 KB.
 
 ## What's checked at run time

@@ -11,8 +11,9 @@ must only panic explicitly
 import ./between { Between }
 import ./ladder { Ladder, counts_are_exact }
 import ./plateau {
-  first_plateau_ends_at, inefficiency, min_blocks, min_samples, no_level_is_much_wider,
-  plateau_ends_at, stops_growing_by, up_to_plateau, widest_error,
+  first_plateau_ends_at, first_pooled_plateau_ends_at, inefficiency, min_blocks, min_samples,
+  no_level_is_much_wider, plateau_ends_at, stops_growing_by, up_to_plateau, up_to_pooled_plateau,
+  widest_error,
 }
 import ./scale { Scale }
 import ./target { int_limit, more_samples }

@@ -19,6 +19,9 @@ const allowed_deviations = 2.5
 // More than chance explains at any level, and less than the 41% that a drift adds at each one.
 const steep_growth = 1.33
 
+// In a pool of more runs than this, a plateau may have the last of a fading correlation.
+const many_runs = 32
+
 // Returns the fraction by which chance alone could put the later level's error above the base's.
 // The later level is made of the base's blocks, so the noise that they share cancels.
 fn chance_growth(base: Level, later: Level) -> F64 {
@@ -112,6 +115,47 @@ pub fn up_to_plateau(levels: [Level]) -> [Level]? {
   none
 }
 
+// With many runs, chance explains so little that the last of a fading correlation counts as growth,
+// and more runs would take the plateau away. So the last levels may grow by as much as chance would
+// explain in 32 runs, so long as the growth isn't speeding up, as a trend's does.
+fn ends_by_fading(levels: [Level], runs: Size) -> Bool {
+  claim result == fades_by_last_level(levels, runs)
+  claim if result { stops_growing_by(levels, levels.size - 1) }
+
+  if runs <= many_runs or levels.size < plateau_width { return false }
+  start = levels.size - plateau_width
+  levels[start + 1..].all(later => is_fading(levels, start, later, runs))
+    and not climbs_from(levels, start)
+    and outlasts_correlation(levels)
+}
+
+fn is_fading(levels: [Level], start: Size, later: Level, runs: Size) -> Bool {
+  require start < levels.size
+
+  base = levels[start]
+  if grows_steeply(base, later) { return false }
+  growth = later.standard_error / base.standard_error - 1.0
+  chance = chance_growth(base, later)
+  if not (growth <= chance * (F64(runs) / F64(many_runs)).sqrt()) { return false }
+
+  // Each of the plateau's two steps may be as large as the one before them, if there is one.
+  start == 0
+    or growth <= chance + 2.0 * (base.standard_error / levels[start - 1].standard_error - 1.0)
+}
+
+// Returns the levels up to the end of the first plateau of a pool of this many runs.
+pub fn up_to_pooled_plateau(levels: [Level], runs: Size) -> [Level]? {
+  claim (result is none)
+    == every end in 0..levels.size { not first_pooled_plateau_ends_at(levels, runs, end) }
+  claim if result is some(used) { first_pooled_plateau_ends_at(levels, runs, used.size - 1) }
+  claim if result is some(used) {
+    stops_growing_by(levels, used.size - 1) and identical(used, levels[..used.size])
+  }
+
+  if up_to_plateau(levels) is some(used) { return used }
+  if ends_by_fading(levels, runs) { levels } else { none }
+}
+
 // Returns the error that's sure to be in a run of 1, 2, 4, ... samples, up to the size of the
 // blocks at the plateau's end. It's the widest up to that length, less what longer blocks show to
 // cancel.
@@ -153,6 +197,32 @@ pub spec fn plateau_ends_at(levels: [Level], end: Int) -> Bool {
 
 pub spec fn first_plateau_ends_at(levels: [Level], end: Int) -> Bool {
   plateau_ends_at(levels, end) and every earlier in 0..end { not plateau_ends_at(levels, earlier) }
+}
+
+// A pool's plateau is a run's, or else its last three levels, if it has over 32 runs and they fade.
+pub spec fn first_pooled_plateau_ends_at(levels: [Level], runs: Size, end: Int) -> Bool {
+  (plateau_ends_at(levels, end) or (end == levels.size - 1 and fades_by_last_level(levels, runs)))
+    and every earlier in 0..end { not plateau_ends_at(levels, earlier) }
+}
+
+spec fn fades_by_last_level(levels: [Level], runs: Size) -> Bool {
+  end = levels.size - 1
+  if runs <= 32 or end < 2 { return false }
+  widening = widest_error(levels) / levels[0].standard_error
+  every k in end - 1..levels.size { is_within_fading(levels, end - 2, levels[k], runs) }
+    and never_climbs_from(levels, end - 2)
+    and F64(levels[end].block_size) >= 8.0 * (widening * widening - 1.0)
+}
+
+spec fn is_within_fading(levels: [Level], start: Size, later: Level, runs: Size) -> Bool {
+  if start >= levels.size { return false }
+  base = levels[start]
+  growth = later.standard_error / base.standard_error - 1.0
+  chance = 2.5 * (0.5 / F64(later.blocks - 1) - 0.5 / F64(base.blocks - 1)).sqrt()
+  is_at_most_a_third_above(base, later)
+    and growth <= chance * (F64(runs) / 32.0).sqrt()
+    and (start == 0
+      or growth <= chance + 2.0 * (base.standard_error / levels[start - 1].standard_error - 1.0))
 }
 
 spec fn is_within_chance(base: Level, later: Level) -> Bool {

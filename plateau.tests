@@ -84,7 +84,35 @@ type Top = Int where 2 <= it <= 12
 
 test "runs that level off in a pool of 40 do in any larger one" (memory: u8, top: Top, more: u32) {
   variance = correlated_variance(F64(memory) / 256.0, _)
-  if up_to_plateau(pooled_levels(40, top, variance)) is none { return }
+  if up_to_pooled_plateau(pooled_levels(40, top, variance), 40) is none { return }
   runs = 40 + Int(more)
-  expect up_to_plateau(pooled_levels(runs, top, variance)) is not none
+  expect up_to_pooled_plateau(pooled_levels(runs, top, variance), runs) is not none
+}
+
+// Says whether a pool levels off, if its errors are 1 at first, and these at its last four levels.
+fn levels_off(runs: Size, last: [F64]) -> Bool {
+  errors = List.filled(6, 1.0) + copy last
+  levels = pooled_levels(runs, 9, size => errors[size.frexp().1 - 1].powi(2))
+  up_to_pooled_plateau(levels, runs) is not none
+}
+
+test "many runs may grow by as much as chance would explain in 32" {
+  // That's 10% for the middle level, and 20% for the last.
+  runs = each(33, 1000, 1_000_000)
+  expect levels_off(runs, [1.0, 1.5, 1.6, 1.5 * 1.199])
+  expect not levels_off(runs, [1.0, 1.5, 1.6, 1.5 * 1.201])
+}
+
+test "many runs may not grow faster than they did" {
+  expect levels_off(1_000_000, [1.0, 1.03, 1.06, 1.09])
+  expect not levels_off(1_000_000, [1.0, 1.03, 1.06, 1.1])
+}
+
+test "however many runs there are, no level may be over a third above the plateau's first" {
+  // Only one run is long enough for these levels, so chance would explain anything in 32.
+  for (last, is_plateau) in [(1.32, true), (1.34, false)] {
+    levels = levels_of([1.0, 1.0, 1.0, 1.0, 1.0, 1.5, 1.8, 1.5 * last])
+    expect (up_to_pooled_plateau(levels, 1_000_000) is not none) == is_plateau
+    expect up_to_pooled_plateau(levels, 32) is none
+  }
 }

@@ -183,11 +183,11 @@ fn Pool.runs_disagree(self) -> Bool {
     == any end in 0..@levels().size { @ends_first_plateau(end) and @scatters_beyond(end) }
 
   levels = @levels_as_one_run()
-  up_to_plateau(levels) is some(used) and @between.disagrees_with(used)
+  up_to_pooled_plateau(levels, @run_count()) is some(used) and @between.disagrees_with(used)
 }
 
 spec fn Pool.ends_first_plateau(self, end: Int) -> Bool {
-  first_plateau_ends_at(@levels_as_one_run(), end)
+  first_pooled_plateau_ends_at(@levels_as_one_run(), @run_count(), end)
 }
 
 // The test as README.md defines it, for the plateau that ends at this level.
@@ -208,7 +208,7 @@ fn Pool.usual_error(self) -> F64 {
 // runs disagree, it takes 32 of them.
 pub fn Pool.estimate(self) -> Estimate fails NoPoolEstimate {
   spec is_judged = @count() >= @minimum and @within.varies()
-  spec has_plateau = any end in 0..@levels().size { plateau_ends_at(@levels_as_one_run(), end) }
+  spec has_plateau = any end in 0..@levels().size { @ends_first_plateau(end) }
 
   claim (fails :too_short) == (@count() < @minimum)
   claim (fails :no_variation) == (@count() >= @minimum and not @within.varies())
@@ -244,7 +244,7 @@ pub fn Pool.estimate(self) -> Estimate fails NoPoolEstimate {
   if @count() < @minimum { fail :too_short }
   if not @within.varies() { fail :no_variation }
   levels = @levels_as_one_run()
-  used = up_to_plateau(levels) else fail :still_growing
+  used = up_to_pooled_plateau(levels, @run_count()) else fail :still_growing
   if @run_count() < min_runs and @runs_disagree() {
     fail :disagreeing(@extremes else panic("a pool with levels has a run"))
   }

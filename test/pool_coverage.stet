@@ -99,10 +99,8 @@ fn main() -> u8 {
     results.push(is_steady(Setup { runs, length: 512 / runs + 1, memory: 0.0 }))
   }
 
-  // With many runs, chance explains so little that a slightly narrow plateau would show. It
-  // also makes the test for a plateau stricter, so fewer of these get an estimate.
-  many = score(Setup { runs: 1000, length: 400 })
-  results.push(many.answered >= 75.0 and many.disagreed <= 1.0 and 92.0 <= many.covered <= 99.0)
+  // With many runs, chance explains so little that a slightly narrow plateau would show.
+  results.push(is_steady(Setup { runs: 1000, length: 400 }))
 
   for runs in [200, 640] {
     results.push(keeps_its_estimate(Setup { runs, memory: 0.9, offset: 0.5, trials: 400 }))
@@ -131,9 +129,9 @@ fn main() -> u8 {
   results += [
     is_as_documented(Setup { runs: 4 }, 98.0, 0.3, 97.0),
     is_as_documented(Setup { runs: 20 }, 99.0, 0.3, 95.0),
-    is_as_documented(Setup { runs: 100 }, 99.0, 0.1, 95.0),
+    is_as_documented(Setup { runs: 100 }, 100.0, 0.1, 95.0),
     is_as_documented(Setup { runs: 8, offset: 0.5 }, 0.0, 99.0, none),
-    is_as_documented(Setup { runs: 40, offset: 0.5 }, 99.0, 99.0, 94.0),
+    is_as_documented(Setup { runs: 40, offset: 0.5 }, 100.0, 100.0, 94.0),
     is_as_documented(Setup { runs: 40, long_run: 50_000, offset: 0.5 }, 99.0, 99.0, 100.0),
     is_as_documented(Setup { runs: 4, offset: 0.1 }, 62.0, 36.0, 82.0),
     is_as_documented(

@@ -173,7 +173,21 @@ test "a pool has no variation unless a run varies within itself" {
 }
 
 test "runs that share a trend are still growing, although their means are equal" {
-  expect pool_of(ramps()).estimate() fails :still_growing
+  ramp = run_of(ramps()[0])
+  var pool = Pool()
+  for _ in 0..each(40, 1000, 100_000) { pool.add(ramp) }
+  expect pool.estimate() fails :still_growing
+  expect not pool.meets(:absolute(1000.0))
+}
+
+test "many runs are still growing if they share a trend that's faint beside their noise" {
+  // It adds about a tenth to the last level's error, which chance would explain in 32 runs.
+  runs = List.filled_by(3000, seed => {
+    noise = correlated(seed, 256, 0.0)
+    List.filled_by(256, i => noise[i] + 0.13 * F64(i) / 256.0)
+  })
+
+  expect pool_of(runs).estimate() fails :still_growing
 }
 
 test "runs with equal means get the plateau's error" {
