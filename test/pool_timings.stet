@@ -3,15 +3,19 @@ import errorbars { Pool, Run }
 import random { Rng }
 
 // Timings of about 100.
-type Timings = regular_pauses
+type Timings = regular_pauses | random_pauses
 
 fn Timings.sample(self, position: Size, edit rng: Rng) -> F64 {
   match self {
     :regular_pauses => 100.0 + rng.normal() + if position % 100 == 0 { 250.0 } else { 0.0 }
+    :random_pauses => 100.0 + 2.0 * rng.normal() + if rng.chance(0.001) { 5000.0 } else { 0.0 }
   }
 }
 
-table Timings.true_mean(self) -> F64 { :regular_pauses => 102.5 }
+table Timings.true_mean(self) -> F64 {
+  :regular_pauses => 102.5
+  :random_pauses  => 105.0
+}
 
 data Runs { count: Size, length: Size }
 
@@ -38,16 +42,24 @@ fn Setup.pool(self, edit rng: Rng) -> Pool {
 }
 
 // These are percentages of the trials, except that `covered` is one of those that were answered.
-data Score { answered: F64, covered: F64, met_a_tenth: F64, average_bar: F64 }
+data Score {
+  answered: F64,
+  disagreed: F64,
+  covered: F64,
+  met_a_tenth: F64,
+  under_two: F64,
+  average_bar: F64,
+}
 
 fn percent(part: Int, whole: Int) -> F64 { (100.0 * F64(part) / F64(whole)).round_to(2) }
 
 // Prints how the pools did, and returns that.
 fn score(setup: Setup) -> Score {
-  var bars = List<F64>(), covered = 0
+  var bars = List<F64>(), disagreed = 0, covered = 0
   for trial in 0..setup.trials {
     var rng = random.stream(1, trial)
     pool = setup.pool(edit rng)
+    if pool.forecast(:absolute(1e-6)) is :needs_runs(_) { disagreed += 1 }
     estimate = pool.estimate() catch _ { continue }
     bars.push(estimate.standard_error)
     miss = (estimate.mean - setup.timings.true_mean()).abs()
@@ -56,8 +68,10 @@ fn score(setup: Setup) -> Score {
 
   measured = Score {
     answered: percent(bars.size, setup.trials),
+    disagreed: percent(disagreed, setup.trials),
     covered: percent(covered, bars.size),
     met_a_tenth: percent(bars.count(bar => bar <= 0.1), setup.trials),
+    under_two: percent(bars.count(bar => bar < 2.0), setup.trials),
     average_bar: (bars.sum() / F64(bars.size)).round_to(3),
   }
 
@@ -74,7 +88,7 @@ fn covers_offsets_under_regular_pauses() -> Bool {
     offset: 0.5,
   }
 
-  Score { answered, covered, met_a_tenth, average_bar } = score(setup)
+  Score { answered, covered, met_a_tenth, average_bar, .. } = score(setup)
   several_long = score(Setup { ..setup, long: runs(8, 10_000), short: runs(32, 1000) })
   answered >= 90.0
     and covered >= 90.0
@@ -83,7 +97,32 @@ fn covers_offsets_under_regular_pauses() -> Bool {
     and several_long.covered >= 88.0
 }
 
+// A pause at random can throw a short run's mean far off, though the stream is steady.
+fn is_steady_under_random_pauses(short: Runs) -> Bool {
+  setup = Setup { timings: :random_pauses, long: runs(1, 65_536), short, trials: 2000 }
+  Score { disagreed, covered, under_two, .. } = score(setup)
+  disagreed <= 1.5 and covered >= 90.0 and under_two >= 75.0
+}
+
+fn finds_offsets_under_random_pauses() -> Bool {
+  setup = Setup {
+    timings: :random_pauses,
+    long: runs(1, 65_536),
+    short: runs(7, 10_000),
+    offset: 20.0,
+  }
+
+  score(setup).disagreed >= 90.0
+}
+
 fn main() -> u8 {
-  results = [covers_offsets_under_regular_pauses()]
+  results = [
+    covers_offsets_under_regular_pauses(),
+    is_steady_under_random_pauses(runs(20, 100)),
+    is_steady_under_random_pauses(runs(20, 10)),
+    is_steady_under_random_pauses(runs(4, 100)),
+    finds_offsets_under_random_pauses(),
+  ]
+
   if results.has(false) { 1 } else { 0 }
 }
