@@ -140,11 +140,13 @@ A pool's minimum is the largest of its runs' minimums, leaving out the empty run
 
 So runs of 1,000 samples with memory 0.9 level off in a pool of 640, as they do in one of 40.
 
-**The bar** is the widest of the plateau's error, the usual bar of all the samples, and the error that the scatter of the runs' means implies. For equal lengths, that's the means' standard deviation over the square root of their number. For unequal ones, the scatter that the levels don't explain is taken as an offset in each run, which a longer run doesn't average away (DerSimonian and Laird's estimate).
+**The bar** is the widest of the plateau's error, the usual bar of all the samples, and the error that the scatter of the runs' means implies. For equal lengths, that's the means' standard deviation over the square root of their number. For unequal ones, the scatter that the levels don't explain is taken as an offset in each run, which a longer run doesn't average away (DerSimonian and Laird's estimate). A rare event that lands in a short run isn't an offset, so if the shorter runs vary more within themselves than the pool does, that explains as much of their scatter.
 
 A pattern that cancels in longer blocks, such as a regular pause, explains none of that scatter. So where the error falls from one level to a later one by more than chance explains, only the part that lasts is counted: the rate at which the variance of a block's sum grows between the two. With one run of 50,000 timings and 39 of 1,000 (noise 1, offsets 0.5), the bar averages 0.27, with or without a pause of 250 in every hundredth.
 
-**Runs disagree** if s > e × (1.06 + 2.5 × √(0.5 / (runs − 1) + 0.5 / d)), where e is the plateau's error, and d is the blocks of its last level, less one for each run that has any. s² is the sum of each run's length times its mean's squared distance from the pool's, divided by (runs − 1) × count. So s has to be about 2.8 times e for 2 runs, and 1.4 times for 31. Under 32 runs are too few to measure their scatter, so such a pool has no estimate. From 32 runs on, it gets its bar.
+**Runs disagree** if s > e × L × (1.06 + 2.5 × √(0.5 / (runs − 1) + 0.5 / d)), where e is the plateau's error, and d is the blocks of its last level, less one for each run that has any. s² is the sum of each run's length times its mean's squared distance from the pool's, divided by (runs − 1) × count. For equal lengths L is 1, so s has to be about 2.8 times e for 2 runs, and 1.4 times for 31. Under 32 runs are too few to measure their scatter, so such a pool has no estimate. From 32 runs on, it gets its bar.
+
+L is leeway for skewed streams, where one rare event can throw a short run's mean far off. A run's spread is its own variance (0 for one sample), plus its mean's squared distance from the pool's. L² is the average spread, weighing each run by the samples that aren't in it, over the average that weighs each by its length, and at least 1. Of the timings with rare pauses above, one run of 65,536 and 20 of 100 disagree in 0.3% of trials, and 90% get a bar under 2, where the real error is 0.6.
 
 ### How honest a pool's bar is
 These are 1,000 trials each, with runs of 1,000 bell-shaped samples (memory 0.5, size 1). Only about half of such runs level off alone. Each run is shifted by its own bell-shaped offset, with the deviation shown.
@@ -158,17 +160,17 @@ These are 1,000 trials each, with runs of 1,000 bell-shaped samples (memory 0.5,
 | 40 | 0.5 | 100% | 100% | 94% |
 | 40, one of them of 50,000 | 0.5 | 99% | 99% | 100% |
 | 4 | 0.1 | 62% | 36% | 82% |
-| 39 of 100, and one of 50,000 | 0.03 | 99% | 0.6% | 75% |
+| 39 of 100, and one of 50,000 | 0.03 | 99% | 0.4% | 75% |
 
 - **Pooling doesn't shrink a warm-up bias that the runs share.** It only narrows the bar around the biased mean, so leave out each run's warm-up. A trend that's too faint to show in 32 runs can pass for a fading correlation in any number.
-- **A few runs can hide a mild disagreement,** as the 4 runs with offsets of 0.1 show. So can short runs beside a long one, as in the last row.
-- **Keep the lengths alike if you can.** If one run has nearly all the samples, the bar depends on how well the others measure its offset. By chance it can then be far too wide: a run of 10 beside one of 50,000, of one steady stream, makes it 30 times too wide, as a root mean square.
+- **A few runs can hide a mild disagreement,** as the 4 runs with offsets of 0.1 show. So can short runs beside a long one, as in the last row. A run that's worth only a few independent samples looks like one rare event, so beside a long one it can be far off and not disagree. It then widens the bar instead.
+- **Keep the lengths alike if you can.** If one run has nearly all the samples, the bar depends on how well the others measure its offset. By chance it can then be far too wide: a run of 10 beside one of 50,000, of one steady stream, makes it 32 times too wide, as a root mean square.
 - **A pattern has to show that it cancels.** That takes a run that's some 50 cycles long, or shorter ones that each hold several cycles. Otherwise it passes for noise, and can hide offsets that are smaller than it beside a longer run. Equal lengths are safe.
 - **The runs still have to outlast the correlation,** since no block spans two. More short runs seldom cure `:still_growing`, but longer ones will. More runs can still bring it on, if they reveal a faint trend that the runs share, or a faint signal that's about as slow as a run is long. If a slow signal doesn't show within the runs, it shows between them, and they disagree although the stream is steady. Short runs can make up a minimum together, so it's no protection against that.
 - A single run's limits hold too: rare events that no run has seen, heavy tails, endless drift and the rounding of the mean.
 
 ## What's proved
-The proofs cover the counts, and what's decided from the mean and the errors. That those numbers are right for your samples is only tested: the mean, each level's error, and a pool's scatter and usual bar. Nor is it proved that a plateau gives the true error, that runs which disagree really differ, or that a forecast comes true. The formulas are in floats, with rounding.
+The proofs cover the counts, and what's decided from the mean and the errors. That those numbers are right for your samples is only tested: the mean, each level's error, and a pool's scatter, leeway and usual bar. Nor is it proved that a plateau gives the true error, that runs which disagree really differ, or that a forecast comes true. The formulas are in floats, with rounding.
 
 **Counts and memory**
 - Each level counts exactly its completed blocks: after n samples, level k has n / 2^k, rounded down.
@@ -202,7 +204,7 @@ The proofs cover the counts, and what's decided from the mean and the errors. Th
 - However many runs there are, no level after the plateau's first has an error more than a third above that one's.
 - The bar is the widest of the first plateau's error, the scatter's and the usual bar, and no level in `levels()` has an error more than a third above it.
 - A pool's effective samples come from the same formula as a run's, but they can be far fewer than 80.
-- In a pool that has a plateau, two or more runs disagree exactly when the formula under "Runs disagree" says so. They never do if their scatter, s, is at most 1.06 times the plateau's error, and always do if it's 3 times or more.
+- In a pool that has a plateau, two or more runs disagree exactly when the formula under "Runs disagree" says so. They never do if their scatter, s, is at most 1.06 times the plateau's error, and always do if it's at least 3 times that error times the leeway, L, which is at least 1.
 - A target is met exactly when there's an estimate and its error is within the target. So it's met only after the pool's error has leveled off, and never by under 32 runs that disagree.
 - If the runs' disagreement is why there's no estimate, the forecast asks for the rest of 32 runs. If 32 or more disagree and their estimate misses the target, it asks for enough to reach runs × (error / allowed error)², or is `:out_of_reach`. Otherwise it follows a run's rules. It never asks for less than one sample or run.
 
@@ -214,9 +216,9 @@ The proofs cover the counts, and what's decided from the mean and the errors. Th
 - How honest the bars are. test/coverage.stet measures the figures above, on eight streams whose true mean and error are known, and fails if one in the table moves by more than a point. It also fails if following the forecast with a minimum covers under 90%.
 - The bytes that a whole run takes. It allocates at most 128 for each level, and test/long_run.stet adds 200 million samples under a limit of 64 KB.
 - That a pool of one run gives exactly that run's answers, and that the order of the runs changes only positions and rounding.
-- The values of a pool's mean, levels and bar, against a model that keeps every sample, and which runs it names as lowest and highest.
-- How honest a pool's bar is, and that runs of one steady stream disagree in under one pool in a hundred. test/pool_coverage.stet measures both on bell-shaped streams, and fails if a figure in its table moves by more than a point.
-- That a pattern which cancels within each run doesn't narrow a pool's bar, on drawn patterns. test/pool_timings.stet measures the bar under regular pauses.
+- The values of a pool's mean, levels and bar, and whether its runs disagree, against a model that keeps every sample. That includes that equal lengths get no leeway, and which runs it names as lowest and highest.
+- How honest a pool's bar is, and that runs of one steady stream disagree in under one pool in a hundred. test/pool_coverage.stet measures both on bell-shaped streams, and fails if a figure in its table moves by more than a point. test/pool_skew.stet measures the disagreement on five skewed streams, with drawn lengths.
+- That a pattern which cancels within each run doesn't narrow a pool's bar, on drawn patterns. test/pool_timings.stet measures the bar under regular pauses, and under rare ones.
 - That runs which level off in a pool of 40 do in a larger one, if they have one plain correlation, and that many runs which share a trend don't.
 - The bytes that a pool takes. test/many_runs.stet pools 5 million runs under a limit of 64 KB.
 

@@ -17,6 +17,12 @@ pub type Between {
   // These count the ordered pairs of samples, of which there are count².
   same_run_pairs: F64 = 0.0,
   cross_run_pairs: F64 = 0.0,
+  // In these, each run counts once, however long it is.
+  plain_mean: F64 = 0.0,
+  plain_squares: F64 = 0.0,  // The sum of the means' squared distances from `plain_mean`.
+  variances: F64 = 0.0,      // The sum of each run's own variance, which is 0 for one sample.
+  // The same sum, with each variance times its run's length.
+  variances_by_length: F64 = 0.0,
 }
 
 pub fn Between.new() -> Between { Between {} }
@@ -34,6 +40,15 @@ pub fn Between.add(edit self, ladder: Ladder, scale: Scale) {
     @squares += distance * distance * (length * before / (length + before))
   }
 
+  step = total / length - @plain_mean
+  @plain_mean += step / F64(@runs + 1)
+  @plain_squares += step * (total / length - @plain_mean)
+  if ladder.count > 1 {
+    variance = @scale.convert_squares(ladder.tallies[0].squares, scale) / (length - 1.0)
+    @variances += variance
+    @variances_by_length += length * variance
+  }
+
   @add_to_total(total)
   @same_run_pairs += length * length
   @cross_run_pairs += 2.0 * length * before
@@ -45,6 +60,10 @@ fn Between.halve(edit self, times: Size) {
   @total = @total.ldexp(-times)
   @lost = @lost.ldexp(-times)
   @squares = @squares.ldexp(-2 * times)
+  @plain_mean = @plain_mean.ldexp(-times)
+  @plain_squares = @plain_squares.ldexp(-2 * times)
+  @variances = @variances.ldexp(-2 * times)
+  @variances_by_length = @variances_by_length.ldexp(-2 * times)
 }
 
 // This is Neumaier's compensated sum.
@@ -74,9 +93,17 @@ pub fn Between.usual_error(self, squares_within: F64, scale: Scale) -> F64 {
 pub fn Between.scatter_error(self, error_within: F64, shares: Shares) -> F64 {
   if @runs < 2 { return 0.0 }
   within = @scale.units(error_within).powi(2)
-  unexplained = @squares / F64(@count) - (shares.total - shares.mean_by_length) * within
+  explained = (shares.total - shares.mean_by_length) * within
+    + shares.uncanceled * @excess_variance() / F64(@count)
+  unexplained = @squares / F64(@count) - explained
   variance = shares.mean_by_length * within + unexplained * (@same_run_pairs / @cross_run_pairs)
   if variance > 0.0 { @scale.distance(variance.sqrt()) } else { 0.0 }
+}
+
+// Returns how much more the shorter runs vary within themselves than the pool does, in all. A rare
+// event that lands in one adds as much to this as to `squares`, so it isn't taken for an offset.
+fn Between.excess_variance(self) -> F64 {
+  max(@variances - F64(@runs) * @variances_by_length / F64(@count), 0.0)
 }
 
 // Returns the error that the scatter of the runs' means implies, if they're all of one steady
@@ -87,26 +114,40 @@ pub fn Between.steady_error(self) -> F64 {
   @scale.distance((@squares / F64(@runs - 1) / F64(@count)).sqrt())
 }
 
+// Returns how many times farther the runs' means may scatter, because the shorter runs' samples lie
+// farther from the pool's mean than the others do. In a skewed stream, a rare event can land in a
+// short run, and throw its mean far off. An offset moves all of a run's samples, so it moves the
+// mean by much more than this allows. For equal lengths, it's 1.
+pub fn Between.leeway(self) -> F64 {
+  claim result >= 1.0
+
+  runs = F64(@runs)
+  spreads = @variances + @plain_squares + runs * (@plain_mean - @mean_offset()).powi(2)
+  pool_spread = (@variances_by_length + @squares) / F64(@count)
+  ratio = (spreads / pool_spread - 1.0) / (runs - 1.0)
+  if ratio > 1.0 { ratio.sqrt() } else { 1.0 }
+}
+
 // Returns true if the runs' means scatter more than the plateau's error explains. That error can be
 // 6% too narrow, and both errors are uncertain, so 2.5 standard deviations are allowed on top.
 pub fn Between.disagrees_with(self, plateau: [Level]) -> Bool {
   require not plateau.is_empty()
 
   // Scatter that the plateau's error covers is never called disagreement, and three times it always
-  // is.
+  // is, once the leeway is allowed for.
   claim if result {
     @runs >= 2 and @steady_error() / widest_error(plateau) > 1.06
   }
 
-  claim if @runs >= 2 and @steady_error() / widest_error(plateau) >= 3.0 { result }
+  claim if @runs >= 2 and @steady_error() / widest_error(plateau) / @leeway() >= 3.0 { result }
 
   if @runs < 2 { return false }
   deviation = (0.5 / F64(@runs - 1) + 0.5 / F64(plateau[plateau.size - 1].blocks - 1)).sqrt()
-  @steady_error() / widest_error(plateau) > 1.06 + 2.5 * deviation
+  @steady_error() / widest_error(plateau) / @leeway() > 1.06 + 2.5 * deviation
 }
 
-// It holds nothing but its scale and seven numbers, however many runs there are.
-pub proof fn holds_seven_numbers(between: Between) {
+// It holds nothing but its scale and eleven numbers, however many runs there are.
+pub proof fn holds_eleven_numbers(between: Between) {
   claim identical(between, Between {
     runs: between.runs,
     count: between.count,
@@ -116,5 +157,9 @@ pub proof fn holds_seven_numbers(between: Between) {
     squares: between.squares,
     same_run_pairs: between.same_run_pairs,
     cross_run_pairs: between.cross_run_pairs,
+    plain_mean: between.plain_mean,
+    plain_squares: between.plain_squares,
+    variances: between.variances,
+    variances_by_length: between.variances_by_length,
   })
 }

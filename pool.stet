@@ -195,7 +195,8 @@ spec fn Pool.scatters_beyond(self, end: Int) -> Bool {
   if @run_count() < 2 or not (0 <= end < @levels().size) { return false }
   tally = @within.tallies[end]
   deviation = (0.5 / F64(@run_count() - 1) + 0.5 / F64(tally.blocks - tally.runs)).sqrt()
-  @between.steady_error() / widest_error(@levels_as_one_run()[..end + 1]) > 1.06 + 2.5 * deviation
+  error = widest_error(@levels_as_one_run()[..end + 1])
+  @between.steady_error() / error / @between.leeway() > 1.06 + 2.5 * deviation
 }
 
 fn Pool.usual_error(self) -> F64 {

@@ -83,15 +83,20 @@ pub fn Within.varies(self) -> Bool {
 // A run that's shorter than the plateau's blocks has only felt part of the correlation, so its mean
 // scatters less than the plateau's error implies. So does one in which a pattern has canceled. Each
 // run has a share of that variance, up to 1.
-pub data Shares { total: F64 = 0.0, mean_by_length: F64 = 0.0 }
+pub data Shares {
+  total: F64 = 0.0,
+  mean_by_length: F64 = 0.0,
+  uncanceled: F64,  // The share of the samples' own variance that lasts.
+}
 
 // A run's share is read off a straight line between the levels on either side of its length.
 pub fn Within.shares_of(self, levels: [Level], end: Size) -> Shares {
   require end < levels.size
 
   plateau_error = widest_error(levels[..end + 1])
-  by_level = lasting_errors(levels, end).map(error => (error / plateau_error).powi(2))
-  var shares = Shares {}
+  lasting = lasting_errors(levels, end)
+  by_level = lasting.map(error => (error / plateau_error).powi(2))
+  var shares = Shares { uncanceled: (lasting[0] / levels[0].standard_error).powi(2) }
   for k, tally in @tallies {
     runs = F64(tally.runs - (@tallies.get(k + 1)?.runs else 0))
     share = by_level[min(k, end)]

@@ -137,12 +137,12 @@ fn main() -> u8 {
     is_as_documented(
       Setup { runs: 40, length: 100, long_run: 50_000, offset: 0.03 },
       99.0,
-      0.6,
+      0.4,
       75.0,
     ),
   ]
 
   // README.md warns that a very short run can widen a long one's bar this much.
-  results.push(score(Setup { runs: 2, length: 10, long_run: 50_000 }).width.is_near(30.0, 3.0))
+  results.push(score(Setup { runs: 2, length: 10, long_run: 50_000 }).width.is_near(32.0, 3.0))
   if results.has(false) { 1 } else { 0 }
 }

@@ -264,13 +264,18 @@ fn plain_variance(runs: [List<F64>], levels: [Level], block_size: Int, length: S
   ((1.0 - toward_above) * below + toward_above * above) * F64(count) / F64(length)
 }
 
+fn plain_own_variance(run: [F64]) -> F64 { plain_squares(run) / F64(max(run.size - 1, 1)) }
+
 // Finds the variance of the runs' offsets that would give the scatter that their means have.
 fn plain_scatter_error(runs: [List<F64>], block_size: Int) -> F64 {
   levels = plain_levels(runs)
   all = runs.flat_map(samples => samples)
   center = plain_mean(all)
   var unexplained = 0.0, per_offset = 0.0, own = 0.0, kept = 0.0
+  typical = runs.sum(run => F64(run.size) * plain_own_variance(run)) / F64(all.size)
+  var excess = 0.0
   for run in runs.filter(run => not run.is_empty()) {
+    excess += plain_own_variance(run) - typical
     weight = F64(run.size) / F64(all.size)
     variance = plain_variance(runs, levels, block_size, run.size)
     unexplained += weight * ((plain_mean(run) - center).powi(2) - (1.0 - weight) * variance)
@@ -279,6 +284,8 @@ fn plain_scatter_error(runs: [List<F64>], block_size: Int) -> F64 {
     kept += weight * weight
   }
 
+  uncanceled = plain_lasting(runs, levels, 1) / levels[0].standard_error.powi(2)
+  unexplained -= uncanceled * max(excess, 0.0) / F64(all.size)
   if per_offset == 0.0 { 0.0 } else { max(own + kept * unexplained / per_offset, 0.0).sqrt() }
 }
 
@@ -399,6 +406,63 @@ test "a rare pause that lands in a short run is no disagreement, and no offset" 
   runs[0][3] += 5000.0
   estimate = pool_of(runs + [timings(1, 65_536)]).estimate()
   expect estimate.mean.is_near(105.0, 1.5) and estimate.standard_error.is_near(0.6, 0.1)
+}
+
+// Says whether the runs disagree, for a plateau that ends at the last of these levels.
+fn plain_disagree(runs: [List<F64>], plateau: [Level], leeway: F64) -> Bool {
+  all = runs.flat_map(samples => samples)
+  center = plain_mean(all)
+  squares = runs.sum(run => F64(run.size) * (plain_mean(run) - center).powi(2))
+  scatter = (squares / F64((runs.size - 1) * all.size)).sqrt()
+  error = plateau.map(level => level.standard_error).max() else panic("there are levels")
+  last = plateau[plateau.size - 1]
+  freedom = last.blocks - runs.count(run => run.size >= last.block_size)
+  scatter > leeway * error * (1.06 + 2.5 * (0.5 / F64(runs.size - 1) + 0.5 / F64(freedom)).sqrt())
+}
+
+fn plain_leeway(runs: [List<F64>]) -> F64 {
+  all = runs.flat_map(samples => samples)
+  center = plain_mean(all)
+  var by_length = 0.0, by_rest = 0.0
+  for run in runs {
+    weight = F64(run.size) / F64(all.size)
+    spread = plain_own_variance(run) + (plain_mean(run) - center).powi(2)
+    by_length += weight * spread
+    by_rest += (1.0 - weight) * spread / F64(runs.size - 1)
+  }
+
+  max(by_rest / by_length, 1.0).sqrt()
+}
+
+// From 32 runs on, an estimate shows where the plateau ends, and the forecast gives the verdict.
+fn expect_verdict(runs: [List<F64>], leeway: F64) {
+  pool = pool_of(runs)
+  estimate = pool.estimate() catch _ { return }
+  plateau = plain_levels(runs).filter(level => level.block_size <= estimate.block_size)
+  expect (pool.forecast(:absolute(estimate.standard_error / 2.0)) is :needs_runs(_))
+    == plain_disagree(runs, plateau, leeway)
+}
+
+test "runs of equal length get no leeway, however skewed they are" (seed: u32, n: Length) {
+  deviation = each(0.0, 0.05, 0.1, 0.2)
+  runs = shifted_runs(seed, List.filled(32, n + 1), deviation)
+  expect_verdict(runs.map(run => run.map(sample => (2.0 * sample).exp())), leeway: 1.0)
+}
+
+test "for any lengths, the verdict agrees with the model" (seed: u32, short: u8) {
+  lengths = List.filled_by(31, i => 1 + (Int(short) + i) % 40) + [4000]
+  runs = shifted_runs(seed, lengths, each(0.0, 0.5, 1.0, 2.0))
+    .map(run => run.map(sample => sample.exp()))
+  expect_verdict(runs, plain_leeway(runs))
+}
+
+test "a run that's far from the others disagrees, however short it is" (seed: u32, n: Length) {
+  // One sample could be a rare event, unless it's far enough off to move the pool's mean.
+  distance = if n < 100 { 1000.0 } else { 10.0 }
+  others = shifted_runs(seed, [8000] + List.filled(each(0, 5, 29), 100), 0.0)
+  pool = pool_of(others + [correlated(seed, n + 1, 0.5).map(sample => sample + distance)])
+  if pool.estimate() fails :still_growing { return }
+  expect pool.estimate() fails :disagreeing(_)
 }
 
 test "the other reasons come before disagreement" {
