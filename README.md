@@ -169,6 +169,19 @@ These are 1,000 trials each, with runs of 1,000 bell-shaped samples (memory 0.5,
 - **The runs still have to outlast the correlation,** since no block spans two. More short runs seldom cure `:still_growing`, but longer ones will. More runs can still bring it on, if they reveal a faint trend that the runs share, or a faint signal that's about as slow as a run is long. If a slow signal doesn't show within the runs, it shows between them, and they disagree although the stream is steady. Short runs can make up a minimum together, so it's no protection against that.
 - A single run's limits hold too: rare events that no run has seen, heavy tails, endless drift and the rounding of the mean.
 
+### A frozen run counts as evidence
+A chain that never left its start looks just like a pass/fail run with no failures, so a run counts even if it never varies. A pool is `:no_variation` only if none does. Frozen runs pull the mean toward their start and narrow the bar, and nothing warns you unless that makes the runs disagree. One run of 1,024 that alternates 9, 11 gives 10 ± 0.031, and with seven more of nothing but tens, 10 ± 0.0039.
+
+So if your runs ought to vary, check each one before you add it, and find out why it froze:
+
+```stet
+fn is_frozen(run: Run) -> Bool {
+  run.levels().first() is some(level) and level.standard_error == 0.0
+}
+```
+
+That works from 32 samples on. The run's own `estimate()` fails with `:no_variation` too, but only once it has 512 samples and its minimum.
+
 ## What's proved
 The proofs cover the counts, and what's decided from the mean and the errors. That those numbers are right for your samples is only tested: the mean, each level's error, and a pool's scatter, leeway and usual bar. Nor is it proved that a plateau gives the true error, that runs which disagree really differ, or that a forecast comes true. The formulas are in floats, with rounding.
 

@@ -172,6 +172,26 @@ test "a pool has no variation unless a run varies within itself" {
   expect pool_of(singles + [pair]).estimate() fails :still_growing
 }
 
+test "a run counts even if it never varies" {
+  frozen = List.filled(1024, 10.0)
+  pool = pool_of([alternating(10.0)] + List.filled(7, frozen))
+  estimate = pool.estimate()
+  expect pool.run_count() == 8 and estimate.mean == 10.0
+  expect estimate.standard_error.is_near(0.0039, 0.00005)
+  expect run_of(frozen).estimate() fails :no_variation
+}
+
+// README.md shows this.
+fn is_frozen(run: Run) -> Bool {
+  run.levels().first() is some(level) and level.standard_error == 0.0
+}
+
+test "a frozen run can be found before it's pooled, even if it's under its minimum" {
+  (length, minimum) = (each(32, 511, 1024), each(0, 65_536))
+  expect is_frozen(run_of(List.filled(length, 0.1), minimum))
+  expect not is_frozen(run_of(List.filled(length - 1, 0.1) + [0.2], minimum))
+}
+
 test "runs that share a trend are still growing, although their means are equal" {
   ramp = run_of(ramps()[0])
   var pool = Pool()
