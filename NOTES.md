@@ -10,7 +10,7 @@
 2. Memory grows only with the logarithm of the stream's length.
 3. A level with too few blocks is never used.
 4. I'm told that my target is met only after the error estimate has leveled off, and only if the error is within the target.
-5. The error bar is honest: it's about as wide as the real scatter of the mean, and never narrower than the usual one. It can be too narrow for a run that's too short to have shown its stream's rare events or slowest drift, for very heavy tails, for drift at every time scale and for a pool with frozen runs, since a run counts even if it never varies. It doesn't cover the rounding of the mean.
+5. The error bar is honest: it's about as wide as the real scatter of the mean, and never narrower than the usual one. It can be too narrow for a run that's too short to have shown its stream's rare events or slowest drift, for very heavy tails, for drift at every time scale and for a pool with frozen runs, since a run counts even if it never varies. It can be far too wide for a stream that repeats a cycle, and it doesn't cover the rounding of the mean.
 6. A NaN or an infinity is refused, and leaves my run as it was.
 7. If my target isn't met, I'm never told that I need no more samples, or no more runs.
 8. A pool meets a target only after its error has leveled off, and never while it has under 32 runs and they disagree.

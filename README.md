@@ -83,6 +83,11 @@ So choose a minimum length from what you know of your system, and start the run 
 
 Bell-shaped streams with one plain correlation (memory 0 to 0.9) do well from the start: 92% to 95% at the first estimate, and 94% to 95% in long runs, where the usual bar managed as little as 37%. A milder signal under noise (memory 0.95, noise 2) gave 89% and 94%.
 
+## A cycle can make the bar far too wide
+Whole cycles add nothing to the mean's error, but blocks that hold part of one differ a lot, and the bar is the widest of any level up to the plateau's end. A thousand days of a daily cycle (amplitude 1, noise 1), sampled each minute, get a bar of 0.011, though the real error is 0.00083. The forecast then asks for over a hundred times too many samples, and a pool of such runs does no better.
+
+So if you know the period, add one mean for each whole cycle, in place of its samples. Those 1,000 daily means get a bar of about 0.00085. Each counts as one sample, so it takes at least 512 cycles.
+
 ## Pooling independent runs
 One run can't show that it's stuck, or that the next launch will differ. So run several chains, or launch the benchmark many times, and give each run to a `Pool`. Don't join them end to end.
 

@@ -1,3 +1,4 @@
+import math { tau }
 import sim
 import ./streams { correlated }
 
@@ -310,6 +311,15 @@ test "samples that alternate get the usual error, and not zero" {
   run = run_of(List.filled_by(1001, i => F64(i % 2)))
   expect run.estimate().standard_error == run.levels()[0].standard_error
   expect run.estimate().effective_samples == 1001.0
+}
+
+test "a cycle makes the bar too wide, and one mean for each cycle mends it" {
+  day = 1440
+  noise = correlated(1, 1000 * day, 0.0)
+  samples = List.filled_by(noise.size, i => 100.0 + (tau * F64(i) / F64(day)).sin() + noise[i])
+  expect run_of(samples).estimate().standard_error.is_near(0.011, 0.0005)
+  daily_means = samples.chunks(day).map(cycle => plain_mean(cycle))
+  expect run_of(daily_means).estimate().standard_error.is_near(0.00085, 0.00005)
 }
 
 test "an outlier widens the error before it completes a block" {
