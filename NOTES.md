@@ -1,7 +1,6 @@
 # Notes
 
 ## Open questions about the spec
-- **What does a run's minimum mean in a pool?** The ticket doesn't say, but a pool of one run has to give that run's answers (rule 10), so a pool can't ignore it. We treat it as the 512 is treated: a pool is too short until its samples, in all, reach the largest minimum of its runs. So many short runs can make up a minimum together. That suits one that was chosen for rare events, but not one chosen for a slow drift, which each run has to outlast. Asking it of every run would cover both, but then one run that was cut short would leave the pool with no estimate, however many others it took.
 - **Should a pool allow for a pattern that its levels are too short to show canceling?** Rule 13 has no exception, but one pause in each of 39 runs of 1,000, beside a run of 10,000, gives the same levels as a pause at random. Only blocks that rule 3 forbids could tell them apart. We keep rule 3, so offsets that are smaller than such a pause can still be missed, and README.md gives the limit. The other choice is to take all of an unequal pool's scatter as offsets, which makes a steady pool's bar several times too wide.
 - **How faint a shared trend should a large pool refuse?** Runs that level off in a pool of 40 should level off in a larger one, and a trend that they share has to be refused. A trend that's too faint for 40 runs to show comes under both. We refuse it once there are enough runs to show that the growth speeds up, so more runs can still take that estimate away. A faint signal that's about as slow as a run is long looks the same. But if a correlation's growth is larger, it hides such a trend in a pool of any size.
 
