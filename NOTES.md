@@ -27,7 +27,7 @@
 - A minimum has no upper limit, so one over 2^56, which no run can reach, leaves a run `:too_short` for good.
 - The text of `:too_short` names no number, for a run or a pool. The forecast has that.
 - One sample that differs is variation, so a 0 and then a thousand 5s meets a 1% target.
-- When neighbors cancel, the bar is still the usual one. It's then too wide, and there are at most as many effective samples as real ones.
+- When neighbors cancel, the bar is still the usual one. It's then too wide, and there are at most as many effective samples as real ones. In a pool of unequal runs it can be wider still, since less of their scatter is put down to chance.
 - While the error is still growing, the forecast asks to double the run, or for what the widest error so far would need, if that's more.
 - Any finite sample is accepted. An error that's too small for a float, or under about 1e-160 of the largest sample, reads as 0. If that happens to the usual error, the run is `:no_variation`, even though its samples differ.
 - Samples are measured from the first one, to about 16 digits. If that one is vastly larger than the rest, their differences are lost, though they're then far inside the bar.

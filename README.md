@@ -145,13 +145,13 @@ A pool's minimum is the largest of its runs' minimums, leaving out the empty run
 
 So runs of 1,000 samples with memory 0.9 level off in a pool of 640, as they do in one of 40.
 
-**The bar** is the widest of the plateau's error, the usual bar of all the samples, and the error that the scatter of the runs' means implies. For equal lengths, that's the means' standard deviation over the square root of their number. For unequal ones, the scatter that the levels don't explain is taken as an offset in each run, which a longer run doesn't average away (DerSimonian and Laird's estimate). A rare event that lands in a short run isn't an offset, so if the shorter runs vary more within themselves than the pool does, that explains as much of their scatter.
+**The bar** is the widest of the plateau's error, the usual bar of all the samples, and the error that the scatter of the runs' means implies. For equal lengths, that's the means' standard deviation over the square root of their number. For unequal ones, the scatter that the levels don't explain is taken as an offset in each run, which a longer run doesn't average away (DerSimonian and Laird's estimate). A rare event that lands in a short run isn't an offset, so if the shorter runs vary more within themselves, at every block size, than the pool's samples do, that explains as much of their scatter.
 
 A pattern that cancels in longer blocks, such as a regular pause, explains none of that scatter. So where the error falls from one level to a later one by more than chance explains, only the part that lasts is counted: the rate at which the variance of a block's sum grows between the two. With one run of 50,000 timings and 39 of 1,000 (noise 1, offsets 0.5), the bar averages 0.27, with or without a pause of 250 in every hundredth.
 
 **Runs disagree** if s > e × L × (1.06 + 2.5 × √(0.5 / (runs − 1) + 0.5 / d)), where e is the plateau's error, and d is the blocks of its last level, less one for each run that has any. s² is the sum of each run's length times its mean's squared distance from the pool's, divided by (runs − 1) × count. For equal lengths L is 1, so s has to be about 2.8 times e for 2 runs, and 1.4 times for 31. Under 32 runs are too few to measure their scatter, so such a pool has no estimate. From 32 runs on, it gets its bar.
 
-L is leeway for skewed streams, where one rare event can throw a short run's mean far off. A run's spread is its own variance (0 for one sample), plus its mean's squared distance from the pool's. L² is the average spread, weighing each run by the samples that aren't in it, over the average that weighs each by its length, and at least 1. Of the timings with rare pauses above, one run of 65,536 and 20 of 100 disagree in 0.3% of trials, and 90% get a bar under 2, where the real error is 0.6.
+L is leeway for skewed streams, where one rare event can throw a short run's mean far off. A run's spread is its own variance (0 for one sample), plus its mean's squared distance from the pool's. L² is the average spread, weighing each run by the samples that aren't in it, over the average that weighs each by its length, and at least 1. Of the timings with rare pauses above, one run of 65,536 and 20 of 100 disagree in 0.3% of trials, and 86% get a bar under 2, where the real error is 0.6.
 
 ### How honest a pool's bar is
 These are 1,000 trials each, with runs of 1,000 bell-shaped samples (memory 0.5, size 1). Only about half of such runs level off alone. Each run is shifted by its own bell-shaped offset, with the deviation shown.
@@ -219,7 +219,7 @@ The proofs cover the counts, and what's decided from the mean and the errors. Th
 - A pool keeps just the levels that its longest run has. It has five fields for each level, a fixed set for itself, and no others.
 - `levels()` has exactly the levels whose blocks, less one for each run that has any, number at least 31.
 - There's an estimate exactly when the pool's samples, in all, reach its minimum, its error within the runs is above 0, its levels have a plateau (by a run's test or, with over 32 runs, by the second one), and its runs either don't disagree or number at least 32. Otherwise the failure names the first of those that's missing. No single run has to reach its minimum, or level off.
-- However many runs there are, no level after the plateau's first has an error more than a third above that one's.
+- When there's an estimate, however many runs there are, no level after the plateau's first has an error more than a third above that one's.
 - The bar is the widest of the first plateau's error, the scatter's and the usual bar, and no level in `levels()` has an error more than a third above it.
 - A pool's effective samples come from the same formula as a run's, but they can be far fewer than 80.
 - In a pool that has a plateau, two or more runs disagree exactly when the formula under "Runs disagree" says so. They never do if their scatter, s, is at most 1.06 times the plateau's error, and always do if it's at least 3 times that error times the leeway, L, which is at least 1.

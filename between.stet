@@ -23,6 +23,7 @@ pub type Between {
   variances: F64 = 0.0,      // The sum of each run's own variance, which is 0 for one sample.
   // The same sum, with each variance times its run's length.
   variances_by_length: F64 = 0.0,
+  least_variances: F64 = 0.0,  // The sum of each run's least variance at any level.
 }
 
 pub fn Between.new() -> Between { Between {} }
@@ -47,6 +48,7 @@ pub fn Between.add(edit self, ladder: Ladder, scale: Scale) {
     variance = @scale.convert_squares(ladder.tallies[0].squares, scale) / (length - 1.0)
     @variances += variance
     @variances_by_length += length * variance
+    @least_variances += @scale.convert_squares(ladder.least_variance(), scale)
   }
 
   @add_to_total(total)
@@ -64,6 +66,7 @@ fn Between.halve(edit self, times: Size) {
   @plain_squares = @plain_squares.ldexp(-2 * times)
   @variances = @variances.ldexp(-2 * times)
   @variances_by_length = @variances_by_length.ldexp(-2 * times)
+  @least_variances = @least_variances.ldexp(-2 * times)
 }
 
 // This is Neumaier's compensated sum.
@@ -100,10 +103,11 @@ pub fn Between.scatter_error(self, error_within: F64, shares: Shares) -> F64 {
   if variance > 0.0 { @scale.distance(variance.sqrt()) } else { 0.0 }
 }
 
-// Returns how much more the shorter runs vary within themselves than the pool does, in all. A rare
-// event that lands in one adds as much to this as to `squares`, so it isn't taken for an offset.
+// Returns how much more the shorter runs vary within themselves, at every level, than the pool's
+// samples do. A rare event that lands in one adds as much to this as to `squares`, so it isn't
+// taken for an offset.
 fn Between.excess_variance(self) -> F64 {
-  max(@variances - F64(@runs) * @variances_by_length / F64(@count), 0.0)
+  max(@least_variances - F64(@runs) * @variances_by_length / F64(@count), 0.0)
 }
 
 // Returns the error that the scatter of the runs' means implies, if they're all of one steady
@@ -146,8 +150,8 @@ pub fn Between.disagrees_with(self, plateau: [Level]) -> Bool {
   @steady_error() / widest_error(plateau) / @leeway() > 1.06 + 2.5 * deviation
 }
 
-// It holds nothing but its scale and eleven numbers, however many runs there are.
-pub proof fn holds_eleven_numbers(between: Between) {
+// It holds nothing but its scale and twelve numbers, however many runs there are.
+pub proof fn holds_twelve_numbers(between: Between) {
   claim identical(between, Between {
     runs: between.runs,
     count: between.count,
@@ -161,5 +165,6 @@ pub proof fn holds_eleven_numbers(between: Between) {
     plain_squares: between.plain_squares,
     variances: between.variances,
     variances_by_length: between.variances_by_length,
+    least_variances: between.least_variances,
   })
 }

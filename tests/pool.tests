@@ -286,6 +286,16 @@ fn plain_variance(runs: [List<F64>], levels: [Level], block_size: Int, length: S
 
 fn plain_own_variance(run: [F64]) -> F64 { plain_squares(run) / F64(max(run.size - 1, 1)) }
 
+fn plain_least_variance(run: [F64]) -> F64 {
+  var least = plain_own_variance(run), size = 2
+  while run.size / size >= 2 {
+    least = min(least, F64(size) * plain_own_variance(block_means(run, size)))
+    size *= 2
+  }
+
+  least
+}
+
 // Finds the variance of the runs' offsets that would give the scatter that their means have.
 fn plain_scatter_error(runs: [List<F64>], block_size: Int) -> F64 {
   levels = plain_levels(runs)
@@ -295,7 +305,7 @@ fn plain_scatter_error(runs: [List<F64>], block_size: Int) -> F64 {
   typical = runs.sum(run => F64(run.size) * plain_own_variance(run)) / F64(all.size)
   var excess = 0.0
   for run in runs.filter(run => not run.is_empty()) {
-    excess += plain_own_variance(run) - typical
+    excess += plain_least_variance(run) - typical
     weight = F64(run.size) / F64(all.size)
     variance = plain_variance(runs, levels, block_size, run.size)
     unexplained += weight * ((plain_mean(run) - center).powi(2) - (1.0 - weight) * variance)
@@ -312,9 +322,10 @@ fn plain_scatter_error(runs: [List<F64>], block_size: Int) -> F64 {
 type Lengths = List<Length> where it.size <= 40
 
 test "for any lengths, the bar agrees with the model" (seed: u32, lengths: Lengths) {
-  pause = each(0.0, 10.0)
+  // A pause comes often enough to cancel, or just once in each run.
+  (pause, period) = each((0.0, 1), (10.0, 5), (30.0, 10_000))
   runs = shifted_runs(seed, [each(1000, 8000)] + copy lengths, each(0.0, 0.05, 0.5))
-    .map(run => List.filled_by(run.size, i => run[i] + if i % 5 == 0 { pause } else { 0.0 }))
+    .map(run => List.filled_by(run.size, i => run[i] + if i % period == 0 { pause } else { 0.0 }))
   estimate = pool_of(runs).estimate() catch _ { return }
   levels = plain_levels(runs).filter(level => level.block_size <= estimate.block_size)
   errors = levels.map(level => level.standard_error)
@@ -360,6 +371,17 @@ test "a pattern that cancels within each run doesn't narrow the bar" (seed: u32,
   plain = pool_of(runs).estimate() catch _ { return }
   estimate = pool_of(patterned).estimate() catch _ { return }
   expect estimate.standard_error >= 0.9 * plain.standard_error
+}
+
+test "a pattern that only the short runs have doesn't narrow the bar" {
+  runs = shifted_runs(1, [50_000] + List.filled(31, 16), 1.0)
+  swing = each(2.0, 4.0, 48.0)
+  patterned = runs[1..].map(run => {
+    List.filled_by(run.size, i => run[i] + if i % 2 == 0 { -swing } else { swing })
+  })
+
+  estimate = pool_of(patterned + [runs[0]]).estimate()
+  expect estimate.standard_error >= 0.9 * pool_of(runs).estimate().standard_error
 }
 
 test "a small scatter around a large value keeps its digits" {
