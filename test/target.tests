@@ -1,3 +1,5 @@
+import ../target { Tolerance, more_samples }
+
 test more_samples {
   1000, 2.0, 1.0, 1     => 3000
   1000, 1.0001, 1.0, 1  => 1

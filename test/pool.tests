@@ -1,7 +1,7 @@
 import errorbars { Extremes, Level, Minimum, NoPoolEstimate, Pool, Run, RunMean, Target }
 import random
 import sim
-import ../streams { correlated }
+import ./support/streams { correlated }
 
 fn run_of(samples: [F64], minimum: Minimum = 0) -> Run {
   var run = Run(minimum)

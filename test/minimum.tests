@@ -1,5 +1,5 @@
 import errorbars { Minimum, NotFinite, Run, Target }
-import ../streams { correlated }
+import ./support/streams { correlated }
 
 fn alternating(count: Size) -> List<F64> {
   List.filled_by(count, i => if i % 2 == 0 { 9.0 } else { 11.0 })

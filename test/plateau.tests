@@ -1,3 +1,5 @@
+import ../plateau { Level, lasting_errors, up_to_plateau, up_to_pooled_plateau, widest_error }
+
 // Returns levels with these errors, of which the last has 32 blocks.
 fn levels_of(errors: [F64]) -> List<Level> {
   List.filled_by(errors.size, k => {

@@ -1,6 +1,7 @@
+import errorbars { Estimate, Level, NoEstimate, NotFinite, Run, Target }
 import math { tau }
 import sim
-import ./streams { correlated }
+import ./support/streams { correlated }
 
 fn run_of(samples: [F64]) -> Run {
   var run = Run()
