@@ -1,21 +1,6 @@
 import errorbars { Minimum, NotFinite, Run, Target }
-import ./support/streams { correlated }
-
-fn alternating(count: Size) -> List<F64> {
-  List.filled_by(count, i => if i % 2 == 0 { 9.0 } else { 11.0 })
-}
-
-fn run_of(samples: [F64], minimum: Minimum) -> Run {
-  var run = Run(minimum)
-  run.add_all(samples)
-  run
-}
-
-fn run_without_minimum(samples: [F64]) -> Run {
-  var run = Run()
-  run.add_all(samples)
-  run
-}
+import ./support/helpers { run_of }
+import ./support/streams { alternating, correlated }
 
 const goals: List<Target> = [
   :absolute(F64.max_value()),
@@ -36,14 +21,14 @@ test "a run is too short before its minimum, but has its counts, mean and levels
   var run = Run(minimum: 2048)
   expect run.mean() is none
   expect_too_short(run, missing: 2048)
-  run.add_all(alternating(1024))
+  run.add_all(alternating(10.0, 1024))
   expect run.mean() == 10.0 and run.levels().size == 6
   expect run.block_counts() == [1024, 512, 256, 128, 64, 32, 16, 8, 4, 2, 1]
   expect_too_short(run, missing: 1024)
 }
 
 test "a run has an estimate from the sample that completes its minimum" {
-  var run = run_of(alternating(2047), minimum: 2048)
+  var run = run_of(alternating(10.0, 2047), minimum: 2048)
   expect_too_short(run, missing: 1)
   expect run.add(F64.nan()) fails NotFinite { .. }
   expect_too_short(run, missing: 1)
@@ -69,20 +54,20 @@ test "a run that's past its minimum still has to level off" {
 }
 
 test "a minimum of up to 512 changes nothing" {
-  var run = run_of(alternating(511), minimum: each(0, 100, 512))
+  var run = run_of(alternating(10.0, 511), minimum: each(0, 100, 512))
   expect_too_short(run, missing: 1)
   run.add(11.0)
   estimate = run.estimate()
   expect estimate.mean == 10.0 and estimate.standard_error.is_near(0.0442, 0.00005)
-  expect estimate == run_without_minimum(alternating(512)).estimate()
+  expect estimate == run_of(alternating(10.0, 512)).estimate()
 }
 
 test "a minimum of 513 takes one more sample" {
-  expect_too_short(run_of(alternating(512), minimum: 513), missing: 1)
+  expect_too_short(run_of(alternating(10.0, 512), minimum: 513), missing: 1)
 }
 
 test "a minimum can be as large as any Int" {
-  run = run_of(alternating(1000), minimum: 1_000_000_000_000)
+  run = run_of(alternating(10.0, 1000), minimum: 1_000_000_000_000)
   expect run.mean() == 10.0
   expect_too_short(run, missing: 999_999_999_000)
   expect_too_short(Run(minimum: Int.max_value()), missing: Int.max_value())
@@ -102,7 +87,7 @@ test "a minimum only holds back the estimate" (
   size = each(1.0, 0.0)
   samples = correlated(seed, count, F64(memory) / 128.0 - 1.0).map(sample => size * sample)
   run = run_of(samples, minimum)
-  plain = run_without_minimum(samples)
+  plain = run_of(samples)
   expect run.count() == plain.count() and run.mean() == plain.mean()
   expect run.block_counts() == plain.block_counts() and run.levels() == plain.levels()
   if count < minimum {

@@ -1,19 +1,8 @@
 import errorbars { Extremes, Level, Minimum, NoPoolEstimate, Pool, Run, RunMean, Target }
 import random
 import sim
-import ./support/streams { correlated }
-
-fn run_of(samples: [F64], minimum: Minimum = 0) -> Run {
-  var run = Run(minimum)
-  run.add_all(samples)
-  run
-}
-
-fn pool_of(runs: [List<F64>]) -> Pool {
-  var pool = Pool()
-  for samples in runs { pool.add(run_of(samples)) }
-  pool
-}
+import ./support/helpers { expect_same_levels, is_close, pool_of, run_of }
+import ./support/streams { alternating, correlated }
 
 test "a pool with no runs has no mean" {
   pool = pool_of(List.filled(each(0, 3), List<F64>()))
@@ -107,16 +96,6 @@ fn plain_levels(runs: [List<F64>]) -> List<Level> {
   }
 }
 
-fn is_close(actual: F64, expected: F64) -> Bool { actual.is_near(expected, 1e-9 * expected.abs()) }
-
-fn expect_same_levels(actual: [Level], expected: [Level]) {
-  expect actual.size == expected.size
-  for k, level in expected {
-    expect actual[k].block_size == level.block_size and actual[k].blocks == level.blocks
-    expect is_close(actual[k].standard_error, level.standard_error)
-  }
-}
-
 type Length = Int where 0 <= it <= 700
 type Doublings = Int where -20 <= it <= 20
 type Shape { length: Length, center: i8, size: Doublings }
@@ -141,10 +120,6 @@ test "a huge run that never varies doesn't hide the error within a tiny one" {
   runs = [List.filled(600, 1e300), tiny]
   error = pool_of(each(runs, runs.reversed())).levels()[0].standard_error
   expect is_close(error, run_of(tiny).levels()[0].standard_error / 2.0)
-}
-
-fn alternating(center: F64) -> List<F64> {
-  List.filled_by(1024, i => if i % 2 == 0 { center - 1.0 } else { center + 1.0 })
 }
 
 fn lows_and_highs(lows: Size, highs: Size) -> List<List<F64>> {
@@ -508,8 +483,7 @@ test "a run that's far from the others disagrees, however short it is" (seed: u3
 }
 
 test "the other reasons come before disagreement" {
-  expect pool_of([alternating(10.0), alternating(20.0)].map(run => copy run[..255]))
-    .estimate() fails :too_short
+  expect pool_of([alternating(10.0, 255), alternating(20.0, 255)]).estimate() fails :too_short
   expect pool_of([ramps()[0], ramps()[0].map(x => x + 1e6)]).estimate() fails :still_growing
 }
 
@@ -600,11 +574,11 @@ test "a pool needs the largest of its runs' minimums, from all of their samples 
   for minimum in minimums { pool.add(run_of(alternating(10.0), minimum)) }
   expect pool.estimate() fails :too_short
   expect not pool.meets(:absolute(1000.0)) and pool.forecast(:absolute(1000.0)) == :unsettled(952)
-  pool.add(run_of(alternating(10.0)[..951]))
+  pool.add(run_of(alternating(10.0, 951)))
   expect pool.forecast(:absolute(1000.0)) == :unsettled(1)
   pool.add(run_of([11.0]))
   expect pool.estimate()
-    == pool_of(lows_and_highs(2, 0) + [copy alternating(10.0)[..951], [11.0]]).estimate()
+    == pool_of(lows_and_highs(2, 0) + [alternating(10.0, 951), [11.0]]).estimate()
 }
 
 test "a run with a larger minimum makes a pool too short again, unless it's empty" {

@@ -1,13 +1,8 @@
 import errorbars { Estimate, Level, NoEstimate, NotFinite, Run, Target }
 import math { tau }
 import sim
+import ./support/helpers { expect_same_levels, run_of }
 import ./support/streams { correlated }
-
-fn run_of(samples: [F64]) -> Run {
-  var run = Run()
-  run.add_all(samples)
-  run
-}
 
 test "an empty run has no mean and no levels" {
   expect Run().count() == 0 and Run().mean() is none and Run().block_counts().is_empty()
@@ -94,14 +89,6 @@ fn plain_levels(samples: [F64]) -> List<Level> {
   }
 
   levels
-}
-
-fn expect_same_levels(actual: [Level], expected: [Level]) {
-  expect actual.size == expected.size
-  for k, level in expected {
-    expect actual[k].block_size == level.block_size and actual[k].blocks == level.blocks
-    expect actual[k].standard_error.is_near(level.standard_error, level.standard_error * 1e-10)
-  }
 }
 
 type Length = Int where 1 <= it <= 3000

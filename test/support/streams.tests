@@ -13,3 +13,8 @@ pub fn correlated(seed: Int, count: Size, memory: F64) -> List<F64> {
 
   samples
 }
+
+// Returns samples that are 1 below the center and 1 above it in turn, starting low.
+pub fn alternating(center: F64, count: Size = 1024) -> List<F64> {
+  List.filled_by(count, i => if i % 2 == 0 { center - 1.0 } else { center + 1.0 })
+}
