@@ -2,6 +2,7 @@ import errorbars { Extremes, Level, Minimum, NoPoolEstimate, Pool, Run, RunMean,
 import random
 import sim
 import ./support/helpers { expect_same_levels, is_close, pool_of, run_of }
+import ./support/model
 import ./support/streams { alternating, correlated }
 
 test "a pool with no runs has no mean" {
@@ -70,32 +71,6 @@ test "neither the runs' means nor their leftover samples count as growth" {
   expect levels.all(level => (level.standard_error * 170_000.0.sqrt()).is_near(1.0, 0.05))
 }
 
-// The model keeps every sample, and works out each answer directly from them.
-fn plain_mean(values: [F64]) -> F64 { values.sum() / F64(values.size) }
-
-fn plain_squares(values: [F64]) -> F64 {
-  center = plain_mean(values)
-  values.sum(value => (value - center) * (value - center))
-}
-
-fn block_means(samples: [F64], size: Size) -> List<F64> {
-  List.filled_by(samples.size / size, i => plain_mean(samples[i * size..(i + 1) * size]))
-}
-
-fn plain_levels(runs: [List<F64>]) -> List<Level> {
-  count = runs.sum(samples => samples.size)
-  var levels = List<Level>(), block_size = 1
-  loop {
-    means = runs.map(samples => block_means(samples, block_size)).filter(run => not run.is_empty())
-    blocks = means.sum(run => run.size)
-    if blocks - means.size < 31 { return levels }
-    variance = means.sum(run => plain_squares(run)) / F64(blocks - means.size)
-    standard_error = (variance / F64(count / block_size)).sqrt()
-    levels.push(Level { block_size, blocks, standard_error })
-    block_size *= 2
-  }
-}
-
 type Length = Int where 0 <= it <= 700
 type Doublings = Int where -20 <= it <= 20
 type Shape { length: Length, center: i8, size: Doublings }
@@ -111,7 +86,7 @@ fn runs_of(seed: Int, shapes: [Shape]) -> List<List<F64>> {
 test "a pool's levels agree with a model that keeps every sample" (seed: u32, shapes: Shapes) {
   runs = runs_of(seed, shapes)
   pool = pool_of(runs)
-  expect_same_levels(pool.levels(), plain_levels(runs))
+  expect_same_levels(pool.levels(), model.pool_levels(runs))
   for k, blocks in pool.block_counts() { expect blocks == runs.sum(run => run.size >> k) }
 }
 
@@ -200,11 +175,6 @@ test "32 runs get the scatter of their means, at any scale" {
   expect estimate.effective_samples.is_near(32.2, 0.05)
 }
 
-fn plain_usual_error(runs: [List<F64>]) -> F64 {
-  all = runs.flat_map(samples => samples)
-  (plain_squares(all) / F64(all.size - 1) / F64(all.size)).sqrt()
-}
-
 // Each run of a bell-shaped stream is shifted by its own offset, which has this deviation.
 fn shifted_runs(seed: Int, lengths: [Int], deviation: F64) -> List<List<F64>> {
   offsets = correlated(seed, lengths.size, 0.0)
@@ -218,80 +188,18 @@ type RunCount = Int where 1 <= it <= 40
 test "for equal lengths, the bar is the widest of three" (seed: u32, count: RunCount, n: Length) {
   runs = shifted_runs(seed, List.filled(count, n), each(0.0, 0.05, 0.5))
   estimate = pool_of(runs).estimate() catch _ { return }
-  levels = plain_levels(runs).filter(level => level.block_size <= estimate.block_size)
-  usual = plain_usual_error(runs)
+  levels = model.pool_levels(runs).filter(level => level.block_size <= estimate.block_size)
+  usual = model.usual_error(runs)
   var errors = levels.map(level => level.standard_error) + [usual]
   if count > 1 {
-    errors.push((plain_squares(runs.map(run => plain_mean(run))) / F64(count * (count - 1))).sqrt())
+    errors.push(
+      (model.sum_of_squares(runs.map(run => model.mean(run))) / F64(count * (count - 1))).sqrt()
+    )
   }
 
   widest = errors.max() else panic("there's a usual error")
   expect is_close(estimate.standard_error, widest)
   expect is_close(estimate.effective_samples, F64(count * n) * (usual / widest).powi(2))
-}
-
-// Returns the squared error that the levels give to runs whose length is `size`, a power of two.
-fn plain_lasting(runs: [List<F64>], levels: [Level], size: Int) -> F64 {
-  squared = levels.map(level => level.standard_error.powi(2))
-  sums = levels.map(level => level.standard_error.powi(2) * F64(level.block_size))
-  freedom = levels.map(level => F64(level.blocks - runs.count(run => run.size >= level.block_size)))
-  var lasting = squared[..levels.count(level => level.block_size <= size)].max() else panic("none")
-  for j, later in levels {
-    for i, base in levels[..j] {
-      chance = 2.5 * (0.5 / freedom[j] - 0.5 / freedom[i]).sqrt()
-      if later.block_size >= size and later.standard_error < (1.0 - chance) * base.standard_error {
-        lasting = min(lasting, (sums[j] - sums[i]) / F64(later.block_size - base.block_size))
-      }
-    }
-  }
-
-  max(lasting, 0.0)
-}
-
-// Returns the variance that the levels give to the mean of one run of this length.
-fn plain_variance(runs: [List<F64>], levels: [Level], block_size: Int, length: Size) -> F64 {
-  var size = 1
-  while 2 * size <= length { size *= 2 }
-  below = plain_lasting(runs, levels, min(size, block_size))
-  above = plain_lasting(runs, levels, min(2 * size, block_size))
-  toward_above = F64(length) / F64(size) - 1.0
-  count = runs.sum(run => run.size)
-  ((1.0 - toward_above) * below + toward_above * above) * F64(count) / F64(length)
-}
-
-fn plain_own_variance(run: [F64]) -> F64 { plain_squares(run) / F64(max(run.size - 1, 1)) }
-
-fn plain_least_variance(run: [F64]) -> F64 {
-  var least = plain_own_variance(run), size = 2
-  while run.size / size >= 2 {
-    least = min(least, F64(size) * plain_own_variance(block_means(run, size)))
-    size *= 2
-  }
-
-  least
-}
-
-// Finds the variance of the runs' offsets that would give the scatter that their means have.
-fn plain_scatter_error(runs: [List<F64>], block_size: Int) -> F64 {
-  levels = plain_levels(runs)
-  all = runs.flat_map(samples => samples)
-  center = plain_mean(all)
-  var unexplained = 0.0, per_offset = 0.0, own = 0.0, kept = 0.0
-  typical = runs.sum(run => F64(run.size) * plain_own_variance(run)) / F64(all.size)
-  var excess = 0.0
-  for run in runs.filter(run => not run.is_empty()) {
-    excess += plain_least_variance(run) - typical
-    weight = F64(run.size) / F64(all.size)
-    variance = plain_variance(runs, levels, block_size, run.size)
-    unexplained += weight * ((plain_mean(run) - center).powi(2) - (1.0 - weight) * variance)
-    per_offset += weight * (1.0 - weight)
-    own += weight * weight * variance
-    kept += weight * weight
-  }
-
-  uncanceled = plain_lasting(runs, levels, 1) / levels[0].standard_error.powi(2)
-  unexplained -= uncanceled * max(excess, 0.0) / F64(all.size)
-  if per_offset == 0.0 { 0.0 } else { max(own + kept * unexplained / per_offset, 0.0).sqrt() }
 }
 
 type Lengths = List<Length> where it.size <= 40
@@ -302,16 +210,16 @@ test "for any lengths, the bar agrees with the model" (seed: u32, lengths: Lengt
   runs = shifted_runs(seed, [each(1000, 8000)] + copy lengths, each(0.0, 0.05, 0.5))
     .map(run => List.filled_by(run.size, i => run[i] + if i % period == 0 { pause } else { 0.0 }))
   estimate = pool_of(runs).estimate() catch _ { return }
-  levels = plain_levels(runs).filter(level => level.block_size <= estimate.block_size)
+  levels = model.pool_levels(runs).filter(level => level.block_size <= estimate.block_size)
   errors = levels.map(level => level.standard_error)
-    + [plain_usual_error(runs), plain_scatter_error(runs, estimate.block_size)]
+    + [model.usual_error(runs), model.scatter_error(runs, estimate.block_size)]
   expect errors.max() is some(widest) and is_close(estimate.standard_error, widest)
 }
 
 test "the bar is never narrower than the usual one of all the samples" (seed: u32, shapes: Shapes) {
   runs = runs_of(seed, shapes) + lows_and_highs(32, 0)
   estimate = pool_of(runs).estimate() catch _ { return }
-  expect estimate.standard_error >= plain_usual_error(runs) * (1.0 - 1e-9)
+  expect estimate.standard_error >= model.usual_error(runs) * (1.0 - 1e-9)
 }
 
 test "a run that outweighs the rest keeps its share of their scatter" {
@@ -343,9 +251,9 @@ test "a pattern that cancels within each run doesn't narrow the bar" (seed: u32,
   runs = shifted_runs(seed, [64 * short] + List.filled(31, short), each(1.0, 5.0))
   patterned =
     runs.map(run => List.filled_by(run.size, i => run[i] + F64(pattern[i % pattern.size])))
-  plain = pool_of(runs).estimate() catch _ { return }
+  unpatterned = pool_of(runs).estimate() catch _ { return }
   estimate = pool_of(patterned).estimate() catch _ { return }
-  expect estimate.standard_error >= 0.9 * plain.standard_error
+  expect estimate.standard_error >= 0.9 * unpatterned.standard_error
 }
 
 test "a pattern that only the short runs have doesn't narrow the bar" {
@@ -425,39 +333,13 @@ test "a rare pause that lands in a short run is no disagreement, and no offset" 
   expect estimate.mean.is_near(105.0, 1.5) and estimate.standard_error.is_near(0.6, 0.1)
 }
 
-// Says whether the runs disagree, for a plateau that ends at the last of these levels.
-fn plain_disagree(runs: [List<F64>], plateau: [Level], leeway: F64) -> Bool {
-  all = runs.flat_map(samples => samples)
-  center = plain_mean(all)
-  squares = runs.sum(run => F64(run.size) * (plain_mean(run) - center).powi(2))
-  scatter = (squares / F64((runs.size - 1) * all.size)).sqrt()
-  error = plateau.map(level => level.standard_error).max() else panic("there are levels")
-  last = plateau[plateau.size - 1]
-  freedom = last.blocks - runs.count(run => run.size >= last.block_size)
-  scatter > leeway * error * (1.06 + 2.5 * (0.5 / F64(runs.size - 1) + 0.5 / F64(freedom)).sqrt())
-}
-
-fn plain_leeway(runs: [List<F64>]) -> F64 {
-  all = runs.flat_map(samples => samples)
-  center = plain_mean(all)
-  var by_length = 0.0, by_rest = 0.0
-  for run in runs {
-    weight = F64(run.size) / F64(all.size)
-    spread = plain_own_variance(run) + (plain_mean(run) - center).powi(2)
-    by_length += weight * spread
-    by_rest += (1.0 - weight) * spread / F64(runs.size - 1)
-  }
-
-  max(by_rest / by_length, 1.0).sqrt()
-}
-
 // From 32 runs on, an estimate shows where the plateau ends, and the forecast gives the verdict.
 fn expect_verdict(runs: [List<F64>], leeway: F64) {
   pool = pool_of(runs)
   estimate = pool.estimate() catch _ { return }
-  plateau = plain_levels(runs).filter(level => level.block_size <= estimate.block_size)
+  plateau = model.pool_levels(runs).filter(level => level.block_size <= estimate.block_size)
   expect (pool.forecast(:absolute(estimate.standard_error / 2.0)) is :needs_runs(_))
-    == plain_disagree(runs, plateau, leeway)
+    == model.runs_disagree(runs, plateau, leeway)
 }
 
 test "runs of equal length get no leeway, however skewed they are" (seed: u32, n: Length) {
@@ -470,7 +352,7 @@ test "for any lengths, the verdict agrees with the model" (seed: u32, short: u8)
   lengths = List.filled_by(31, i => 1 + (Int(short) + i) % 40) + [4000]
   runs = shifted_runs(seed, lengths, each(0.0, 0.5, 1.0, 2.0))
     .map(run => run.map(sample => sample.exp()))
-  expect_verdict(runs, plain_leeway(runs))
+  expect_verdict(runs, model.leeway_of(runs))
 }
 
 test "a run that's far from the others disagrees, however short it is" (seed: u32, n: Length) {

@@ -2,6 +2,7 @@ import errorbars { Estimate, Level, NoEstimate, NotFinite, Run, Target }
 import math { tau }
 import sim
 import ./support/helpers { expect_same_levels, run_of }
+import ./support/model
 import ./support/streams { correlated }
 
 test "an empty run has no mean and no levels" {
@@ -74,37 +75,20 @@ test "pairs that cancel leave no error at the next level" {
   expect levels[1] == Level { block_size: 2, blocks: 32, standard_error: 0.0 }
 }
 
-// The model keeps every sample, and works out each level directly from them.
-fn plain_mean(values: [F64]) -> F64 { values.sum() / F64(values.size) }
-
-fn plain_levels(samples: [F64]) -> List<Level> {
-  var levels = List<Level>(), block_size = 1
-  while samples.size >= 32 * block_size {
-    blocks = samples.size / block_size
-    means = List.filled_by(blocks, i => plain_mean(samples[i * block_size..(i + 1) * block_size]))
-    center = plain_mean(means)
-    variance = means.sum(mean => (mean - center) * (mean - center)) / F64(blocks - 1)
-    levels.push(Level { block_size, blocks, standard_error: (variance / F64(blocks)).sqrt() })
-    block_size *= 2
-  }
-
-  levels
-}
-
 type Length = Int where 1 <= it <= 3000
 
 test "a run agrees with a model that keeps every sample" (seed: u32, count: Length, memory: u8) {
   samples = correlated(seed, count, F64(memory) / 128.0 - 1.0)
   run = run_of(samples)
-  expect run.mean() is some(mean) and mean.is_near(plain_mean(samples), 1e-12)
-  expect_same_levels(run.levels(), plain_levels(samples))
+  expect run.mean() is some(mean) and mean.is_near(model.mean(samples), 1e-12)
+  expect_same_levels(run.levels(), model.run_levels(samples))
 }
 
 fn expect_agrees_with_model(samples: [F64]) {
   run = run_of(samples)
-  size = plain_mean(samples.map(sample => sample.abs()))
-  expect run.mean() is some(mean) and mean.is_near(plain_mean(samples), size * 1e-12)
-  expect_same_levels(run.levels(), plain_levels(samples))
+  size = model.mean(samples.map(sample => sample.abs()))
+  expect run.mean() is some(mean) and mean.is_near(model.mean(samples), size * 1e-12)
+  expect_same_levels(run.levels(), model.run_levels(samples))
 }
 
 type Doublings = Int where 1 <= it <= 400
@@ -131,7 +115,7 @@ test "the mean is right to its last digits" (seed: u32, first: i32, center: i32,
   samples = [F64(first)] + noise.map(sample => (F64(center) + F64(spread) * sample).round())
   largest = samples.map(sample => sample.abs()).max() else panic("there are samples")
   expect run_of(samples).mean() is some(mean)
-    and mean.is_near(plain_mean(samples), 4.0 * F64.epsilon() * largest)
+    and mean.is_near(model.mean(samples), 4.0 * F64.epsilon() * largest)
 }
 
 test "it makes no difference how samples are split into batches" (seed: u32, cut: u8) {
@@ -147,10 +131,10 @@ test "huge and tiny samples have the same errors as ordinary ones, to scale" {
   exponent = each(-1000, -600, 600, 1020)
   samples = [0.0, 0.0] + correlated(2, 600, 0.5)
   run = run_of(samples.map(sample => sample.ldexp(exponent)))
-  expect run.mean() is some(mean) and mean.ldexp(-exponent).is_near(plain_mean(samples), 1e-12)
+  expect run.mean() is some(mean) and mean.ldexp(-exponent).is_near(model.mean(samples), 1e-12)
   expect_same_levels(
     run.levels(),
-    plain_levels(samples).map(level => {
+    model.run_levels(samples).map(level => {
       Level { ..level, standard_error: level.standard_error.ldexp(exponent) }
     }),
   )
@@ -160,13 +144,13 @@ test "a small spread around a large value keeps its digits" {
   // Floats near 1e15 are an eighth apart, so the samples are exact and their means wouldn't be.
   spread = correlated(3, 2000, 0.5).map(sample => (sample * 8.0).round() / 8.0)
   run = run_of(spread.map(sample => 1e15 + sample))
-  expect run.mean() == 1e15 + plain_mean(spread)
-  expect_same_levels(run.levels(), plain_levels(spread))
+  expect run.mean() == 1e15 + model.mean(spread)
+  expect_same_levels(run.levels(), model.run_levels(spread))
 }
 
 test "samples that keep growing agree with the model" {
   samples = List.filled_by(700, i => (-1.1).powi(i))
-  expect_same_levels(run_of(samples).levels(), plain_levels(samples))
+  expect_same_levels(run_of(samples).levels(), model.run_levels(samples))
 }
 
 test "the largest floats don't overflow" {
@@ -207,7 +191,7 @@ test "the estimate is near the true error" {
   samples = correlated(5, 100_000, memory)
   effective_samples = 100_000.0 * (1.0 - memory) / (1.0 + memory)
   estimate = run_of(samples).estimate()
-  expect estimate.mean.is_near(plain_mean(samples), 1e-12)
+  expect estimate.mean.is_near(model.mean(samples), 1e-12)
   expect (estimate.standard_error * effective_samples.sqrt()).is_near(1.0, 0.1)
   expect (estimate.effective_samples / effective_samples).is_near(1.0, 0.2)
 }
@@ -268,8 +252,8 @@ test "noise that cancels doesn't hide a drift" (seed: u32, extra: Length, percen
   drift = drift_of_each_kind(Int(seed) + 1, count)
 
   // The drift's error at the top level is this percentage of the noise's usual error.
-  wanted = F64(percent) / 100.0 * plain_levels(noise)[0].standard_error
-  weight = wanted / plain_levels(drift)[7].standard_error
+  wanted = F64(percent) / 100.0 * model.run_levels(noise)[0].standard_error
+  weight = wanted / model.run_levels(drift)[7].standard_error
   run = run_of(List.filled_by(count, i => noise[i] + weight * drift[i]))
   expect run.estimate() fails :still_growing
 }
@@ -306,7 +290,7 @@ test "a cycle makes the bar too wide, and one mean for each cycle mends it" {
   noise = correlated(1, 1000 * day, 0.0)
   samples = List.filled_by(noise.size, i => 100.0 + (tau * F64(i) / F64(day)).sin() + noise[i])
   expect run_of(samples).estimate().standard_error.is_near(0.011, 0.0005)
-  daily_means = samples.chunks(day).map(cycle => plain_mean(cycle))
+  daily_means = samples.chunks(day).map(cycle => model.mean(cycle))
   expect run_of(daily_means).estimate().standard_error.is_near(0.00085, 0.00005)
 }
 
