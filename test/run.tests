@@ -3,7 +3,7 @@ import math { tau }
 import sim
 import ./support/helpers { expect_same_levels, run_of }
 import ./support/model
-import ./support/streams { correlated }
+import ./support/streams { alternating, correlated }
 
 test "an empty run has no mean and no levels" {
   expect Run().count() == 0 and Run().mean() is none and Run().block_counts().is_empty()
@@ -274,6 +274,13 @@ test "one sample that differs in its last digit counts as variation" {
   expect run_of(samples).estimate().standard_error > 0.0
 }
 
+test "one sample that differs is enough to meet a target" {
+  run = run_of([0.0] + List.filled(1000, 5.0))
+  estimate = run.estimate()
+  expect estimate.mean.is_near(4.9950, 0.00005) and estimate.standard_error.is_near(0.0050, 0.00005)
+  expect run.meets(:relative(0.01))
+}
+
 test "an error that's too small for a float meets no target" {
   run = run_of(List.filled_by(1000, i => if i % 2 == 0 { 0.0 } else { 5e-324 }))
   expect run.forecast(:absolute(1.0)) == :no_variation
@@ -343,6 +350,14 @@ test "an unsettled run asks for what its widest error so far would need" {
 test "a hopeless target is out of reach" {
   expect run_of(correlated(11, 2000, each(0.0, 0.99))).forecast(:absolute(1e-300)) == :out_of_reach
   expect run_of([1.0, -1.0] + List.filled(1022, 0.0)).forecast(:relative(0.1)) == :out_of_reach
+}
+
+test "one more sample can bring a relative target into reach" {
+  var run = run_of(alternating(0.0, 512))
+  expect run.forecast(:relative(0.07)) == :out_of_reach
+  run.add(1.0)
+  expect run.mean() is some(mean) and mean.is_near(1.0 / 513.0, 1e-15)
+  expect run.forecast(:relative(0.07)) == :needs(53_812_141)
 }
 
 test "the forecast is near the number that it really takes" {
