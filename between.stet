@@ -1,7 +1,7 @@
 // Summarizes the means of a pool's runs, and works out the error that their scatter implies.
 
 import ./ladder { Ladder }
-import ./plateau { Level, widest_error }
+import ./plateau { MeasuredLevel, widest_error }
 import ./scale { Scale }
 import ./within { Shares }
 
@@ -134,7 +134,7 @@ pub fn Between.leeway(self) -> F64 {
 
 // Returns true if the runs' means scatter more than the plateau's error explains. That error can be
 // 6% too narrow, and both errors are uncertain, so 2.5 standard deviations are allowed on top.
-pub fn Between.disagrees_with(self, plateau: [Level]) -> Bool {
+pub fn Between.disagrees_with(self, plateau: [MeasuredLevel]) -> Bool {
   require not plateau.is_empty()
 
   // Scatter that the plateau's error covers is never called disagreement, and three times it always
@@ -146,7 +146,7 @@ pub fn Between.disagrees_with(self, plateau: [Level]) -> Bool {
   claim if @runs >= 2 and @steady_error() / widest_error(plateau) / @leeway() >= 3.0 { result }
 
   if @runs < 2 { return false }
-  deviation = (0.5 / F64(@runs - 1) + 0.5 / F64(plateau[plateau.size - 1].blocks - 1)).sqrt()
+  deviation = (0.5 / F64(@runs - 1) + 0.5 / F64(plateau[plateau.size - 1].freedom)).sqrt()
   @steady_error() / widest_error(plateau) / @leeway() > 1.06 + 2.5 * deviation
 }
 

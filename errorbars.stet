@@ -11,15 +11,14 @@ must only panic explicitly
 import ./between { Between }
 import ./ladder { Ladder, counts_are_exact }
 import ./plateau {
-  first_plateau_ends_at, first_pooled_plateau_ends_at, inefficiency, min_blocks, min_samples,
-  no_level_is_much_wider, plateau_ends_at, stops_growing_by, up_to_plateau, up_to_pooled_plateau,
-  widest_error,
+  MeasuredLevel, first_plateau_ends_at, first_pooled_plateau_ends_at, inefficiency, min_blocks,
+  min_samples, no_level_is_much_wider, plateau_ends_at, stops_growing_by, up_to_plateau,
+  up_to_pooled_plateau, widest_error,
 }
 import ./scale { Scale }
 import ./target { int_limit, more_samples }
 import ./within { Within }
 
-pub type Level = plateau.Level
 pub type Target = target.Target
 pub type Tolerance = target.Tolerance
 
@@ -32,6 +31,9 @@ pub data NotFinite { value: F64 }
 NotFinite is Shown {
   fn text(self) -> Text { "a sample has to be finite, and {@value} isn't" }
 }
+
+// The standard error that the mean would have if blocks of this size were independent.
+pub data Level { block_size: Int, blocks: Size, standard_error: F64 } where blocks >= min_blocks
 
 pub data Estimate {
   mean: F64,
@@ -142,18 +144,37 @@ pub fn Run.levels(self) -> List<Level> {
   // No level that has enough blocks is left out.
   claim @count() / (1 << result.size) < 32
 
-  proof counts_are_exact(@ladder)
-  var levels = List<Level>()
-  for k, tally in @ladder.tallies {
-    if tally.blocks < min_blocks { break }
-    levels.push(Level {
-      block_size: 1 << k,
-      blocks: tally.blocks,
-      standard_error: @scale.distance(tally.standard_error()),
-    })
+  // These are the levels that the estimate goes by.
+  claim result.size == @measured_levels().size
+  claim every k, measured in @measured_levels() {
+    measured.block_size == result[k].block_size
+      and identical(measured.standard_error, result[k].standard_error)
+      and measured.freedom == result[k].blocks - 1
   }
 
-  levels
+  proof counts_are_exact(@ladder)
+  List.filled_by(@level_count(), k => {
+    Level { block_size: 1 << k, blocks: @ladder.tallies[k].blocks, standard_error: @error_at(k) }
+  })
+}
+
+fn Run.measured_levels(self) -> List<MeasuredLevel> {
+  proof counts_are_exact(@ladder)
+  List.filled_by(@level_count(), k => {
+    freedom = @ladder.tallies[k].blocks - 1
+    MeasuredLevel { block_size: 1 << k, freedom, standard_error: @error_at(k) }
+  })
+}
+
+// Returns the number of levels that have enough blocks to be used.
+fn Run.level_count(self) -> Size {
+  @ladder.tallies.find_where(tally => tally.blocks < min_blocks) else @ladder.tallies.size
+}
+
+fn Run.error_at(self, k: Size) -> F64 {
+  require k < @ladder.tallies.size, @ladder.tallies[k].blocks >= 2
+
+  @scale.distance(@ladder.tallies[k].standard_error())
 }
 
 // Returns the mean with its standard error, once the error has leveled off.
@@ -161,13 +182,13 @@ pub fn Run.estimate(self) -> Estimate fails NoEstimate {
   claim (fails :too_short) == (@count() < @minimum)
   claim (fails :no_variation) == (@count() >= @minimum and not (@levels()[0].standard_error > 0.0))
   claim if fails :still_growing {
-    every end in 0..@levels().size { not plateau_ends_at(@levels(), end) }
+    every end in 0..@levels().size { not plateau_ends_at(@measured_levels(), end) }
   }
 
   claim if succeeds { identical(some(result.mean), @mean()) }
   claim if succeeds {
     any end, level in @levels() {
-      level.block_size == result.block_size and stops_growing_by(@levels(), end)
+      level.block_size == result.block_size and stops_growing_by(@measured_levels(), end)
     }
   }
 
@@ -175,8 +196,8 @@ pub fn Run.estimate(self) -> Estimate fails NoEstimate {
   claim if succeeds {
     any end, level in @levels() {
       level.block_size == result.block_size
-        and first_plateau_ends_at(@levels(), end)
-        and result.standard_error == widest_error(@levels()[..end + 1])
+        and first_plateau_ends_at(@measured_levels(), end)
+        and result.standard_error == widest_error(@measured_levels()[..end + 1])
     }
   }
 
@@ -202,7 +223,7 @@ pub fn Run.estimate(self) -> Estimate fails NoEstimate {
   claim if succeeds { 80.0 <= result.effective_samples <= F64(@count()) }
 
   if @count() < @minimum { fail :too_short }
-  levels = @levels()
+  levels = @measured_levels()
   if not (levels[0].standard_error > 0.0) { fail :no_variation }
   used = up_to_plateau(levels) else fail :still_growing
   proof no_level_is_much_wider(levels, used.size - 1, widest_error(used))
@@ -249,7 +270,7 @@ pub fn Run.forecast(self, goal: Target) -> Forecast {
 
   // Until the error levels off, it goes by the widest one so far, and at least doubles the run.
   claim if (@estimate() fails :still_growing) and @mean() is some(mean) {
-    length = length_to_meet(goal, @count(), mean, widest_error(@levels()))
+    length = length_to_meet(goal, @count(), mean, widest_error(@measured_levels()))
     if length < int_limit {
       result is :unsettled(samples) and samples == max(Int(length.ceil()) - @count(), @count())
     } else {
@@ -272,7 +293,7 @@ fn Run.forecast_without_estimate(self, goal: Target, reason: NoEstimate) -> Fore
       // The true error is probably wider than any so far, and it takes twice the samples to be sure
       // of another level.
       allowed = goal.allowed_error(@mean() else panic("a run with levels has a mean"))
-      more = more_samples(@count(), widest_error(@levels()), allowed, fewest: @count())
+      more = more_samples(@count(), widest_error(@measured_levels()), allowed, fewest: @count())
       :unsettled(more else return :out_of_reach)
     }
   }

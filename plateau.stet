@@ -3,9 +3,12 @@
 // An error that's estimated from 32 blocks is itself uncertain by about 13%. With fewer, chance
 // would too often look like a plateau.
 pub const min_blocks = 32
+pub const min_freedom = min_blocks - 1
 
-// The standard error that the mean would have if blocks of this size were independent.
-pub data Level { block_size: Int, blocks: Size, standard_error: F64 } where blocks >= min_blocks
+// A level's error, with the degrees of freedom that it was measured by. Those are its blocks, less
+// one for each run that has any.
+pub data MeasuredLevel { block_size: Int, freedom: Size, standard_error: F64 }
+  where freedom >= min_freedom
 
 // A plateau is a level and the two above it.
 const plateau_width = 3
@@ -24,11 +27,11 @@ const many_runs = 32
 
 // Returns the fraction by which chance alone could put the later level's error above the base's.
 // The later level is made of the base's blocks, so the noise that they share cancels.
-fn chance_growth(base: Level, later: Level) -> F64 {
-  allowed_deviations * (0.5 / F64(later.blocks - 1) - 0.5 / F64(base.blocks - 1)).sqrt()
+fn chance_growth(base: MeasuredLevel, later: MeasuredLevel) -> F64 {
+  allowed_deviations * (0.5 / F64(later.freedom) - 0.5 / F64(base.freedom)).sqrt()
 }
 
-fn is_level_with(base: Level, later: Level) -> Bool {
+fn is_level_with(base: MeasuredLevel, later: MeasuredLevel) -> Bool {
   claim if result { is_at_most_a_third_above(base, later) }
 
   if later.standard_error <= base.standard_error { return true }
@@ -36,7 +39,7 @@ fn is_level_with(base: Level, later: Level) -> Bool {
     and later.standard_error / base.standard_error <= 1.0 + chance_growth(base, later)
 }
 
-pub fn widest_error(levels: [Level]) -> F64 {
+pub fn widest_error(levels: [MeasuredLevel]) -> F64 {
   claim result >= 0.0 and every level in levels { not (level.standard_error > result) }
   claim result == 0.0 or any level in levels { level.standard_error == result }
 
@@ -49,7 +52,7 @@ pub fn widest_error(levels: [Level]) -> F64 {
 }
 
 // Returns how many samples are worth one independent sample, if the true error is the widest here.
-pub fn inefficiency(levels: [Level]) -> F64 {
+pub fn inefficiency(levels: [MeasuredLevel]) -> F64 {
   require not levels.is_empty()
 
   claim if levels[0].standard_error > 0.0 { not (result < 1.0) }
@@ -61,7 +64,7 @@ pub fn inefficiency(levels: [Level]) -> F64 {
 // With few blocks, real growth can pass for chance. So the last level's blocks also have to outlast
 // the correlation seen so far. If that fades exponentially, they then miss at most about 6% of the
 // error.
-fn outlasts_correlation(levels: [Level]) -> Bool {
+fn outlasts_correlation(levels: [MeasuredLevel]) -> Bool {
   require not levels.is_empty()
 
   F64(levels[levels.size - 1].block_size) >= 8.0 * (inefficiency(levels) - 1.0)
@@ -69,7 +72,7 @@ fn outlasts_correlation(levels: [Level]) -> Bool {
 
 // If neighbors cancel, the error falls at first, and a drift can then make it grow for many levels
 // without passing the plateau's first.
-fn climbs_from(levels: [Level], start: Size) -> Bool {
+fn climbs_from(levels: [MeasuredLevel], start: Size) -> Bool {
   require start < levels.size
 
   claim result == not never_climbs_from(levels, start)
@@ -85,13 +88,13 @@ fn climbs_from(levels: [Level], start: Size) -> Bool {
   false
 }
 
-fn grows_steeply(base: Level, later: Level) -> Bool {
+fn grows_steeply(base: MeasuredLevel, later: MeasuredLevel) -> Bool {
   if later.standard_error <= base.standard_error { return false }
   not (base.standard_error > 0.0 and later.standard_error / base.standard_error <= steep_growth)
 }
 
 // Every later level is compared, since a slower correlation can start the growth again.
-fn starts_plateau(levels: [Level], start: Size) -> Bool {
+fn starts_plateau(levels: [MeasuredLevel], start: Size) -> Bool {
   claim result == plateau_ends_at(levels, start + 2)
 
   start + plateau_width <= levels.size
@@ -101,7 +104,7 @@ fn starts_plateau(levels: [Level], start: Size) -> Bool {
 }
 
 // Returns the levels up to the end of the first plateau, or none if there isn't one.
-pub fn up_to_plateau(levels: [Level]) -> [Level]? {
+pub fn up_to_plateau(levels: [MeasuredLevel]) -> [MeasuredLevel]? {
   claim (result is none) == every end in 0..levels.size { not plateau_ends_at(levels, end) }
   claim if result is some(used) { first_plateau_ends_at(levels, used.size - 1) }
   claim if result is some(used) {
@@ -118,7 +121,7 @@ pub fn up_to_plateau(levels: [Level]) -> [Level]? {
 // With many runs, chance explains so little that the last of a fading correlation counts as growth,
 // and more runs would take the plateau away. So the last levels may grow by as much as chance would
 // explain in 32 runs, so long as the growth isn't speeding up, as a trend's does.
-fn ends_by_fading(levels: [Level], runs: Size) -> Bool {
+fn ends_by_fading(levels: [MeasuredLevel], runs: Size) -> Bool {
   claim result == fades_by_last_level(levels, runs)
   claim if result { stops_growing_by(levels, levels.size - 1) }
 
@@ -129,7 +132,7 @@ fn ends_by_fading(levels: [Level], runs: Size) -> Bool {
     and outlasts_correlation(levels)
 }
 
-fn is_fading(levels: [Level], start: Size, later: Level, runs: Size) -> Bool {
+fn is_fading(levels: [MeasuredLevel], start: Size, later: MeasuredLevel, runs: Size) -> Bool {
   require start < levels.size
 
   base = levels[start]
@@ -144,7 +147,7 @@ fn is_fading(levels: [Level], start: Size, later: Level, runs: Size) -> Bool {
 }
 
 // Returns the levels up to the end of the first plateau of a pool of this many runs.
-pub fn up_to_pooled_plateau(levels: [Level], runs: Size) -> [Level]? {
+pub fn up_to_pooled_plateau(levels: [MeasuredLevel], runs: Size) -> [MeasuredLevel]? {
   claim (result is none)
     == every end in 0..levels.size { not first_pooled_plateau_ends_at(levels, runs, end) }
   claim if result is some(used) { first_pooled_plateau_ends_at(levels, runs, used.size - 1) }
@@ -159,7 +162,7 @@ pub fn up_to_pooled_plateau(levels: [Level], runs: Size) -> [Level]? {
 // Returns the error that's sure to be in a run of 1, 2, 4, ... samples, up to the size of the
 // blocks at the plateau's end. It's the widest up to that length, less what longer blocks show to
 // cancel.
-pub fn lasting_errors(levels: [Level], end: Size) -> List<F64> {
+pub fn lasting_errors(levels: [MeasuredLevel], end: Size) -> List<F64> {
   require end < levels.size
 
   claim result.size == end + 1
@@ -178,7 +181,7 @@ pub fn lasting_errors(levels: [Level], end: Size) -> List<F64> {
 // Returns none unless the error falls by more than chance explains. The later level may still hold
 // some of the pattern that's canceling. But a pattern adds no more to a long block's sum than to a
 // short one's, so what lasts is the rate at which the variance of that sum grows.
-fn error_left_after_fall(base: Level, later: Level) -> F64? {
+fn error_left_after_fall(base: MeasuredLevel, later: MeasuredLevel) -> F64? {
   ratio = later.standard_error / base.standard_error
   if not (ratio < 1.0 - chance_growth(base, later)) { return none }
   (short, long) = (F64(base.block_size), F64(later.block_size))
@@ -187,7 +190,7 @@ fn error_left_after_fall(base: Level, later: Level) -> F64? {
 
 // The plateau as README.md defines it. The numbers are written out, so that a change to one of the
 // constants above can't change the claims too.
-pub spec fn plateau_ends_at(levels: [Level], end: Int) -> Bool {
+pub spec fn plateau_ends_at(levels: [MeasuredLevel], end: Int) -> Bool {
   if not (2 <= end < levels.size) { return false }
   growth = widest_error(levels[..end + 1]) / levels[0].standard_error
   every k in end - 1..levels.size { is_within_chance(levels[end - 2], levels[k]) }
@@ -195,17 +198,17 @@ pub spec fn plateau_ends_at(levels: [Level], end: Int) -> Bool {
     and F64(levels[end].block_size) >= 8.0 * (growth * growth - 1.0)
 }
 
-pub spec fn first_plateau_ends_at(levels: [Level], end: Int) -> Bool {
+pub spec fn first_plateau_ends_at(levels: [MeasuredLevel], end: Int) -> Bool {
   plateau_ends_at(levels, end) and every earlier in 0..end { not plateau_ends_at(levels, earlier) }
 }
 
 // A pool's plateau is a run's, or else its last three levels, if it has over 32 runs and they fade.
-pub spec fn first_pooled_plateau_ends_at(levels: [Level], runs: Size, end: Int) -> Bool {
+pub spec fn first_pooled_plateau_ends_at(levels: [MeasuredLevel], runs: Size, end: Int) -> Bool {
   (plateau_ends_at(levels, end) or (end == levels.size - 1 and fades_by_last_level(levels, runs)))
     and every earlier in 0..end { not plateau_ends_at(levels, earlier) }
 }
 
-spec fn fades_by_last_level(levels: [Level], runs: Size) -> Bool {
+spec fn fades_by_last_level(levels: [MeasuredLevel], runs: Size) -> Bool {
   end = levels.size - 1
   if runs <= 32 or end < 2 { return false }
   widening = widest_error(levels) / levels[0].standard_error
@@ -214,19 +217,24 @@ spec fn fades_by_last_level(levels: [Level], runs: Size) -> Bool {
     and F64(levels[end].block_size) >= 8.0 * (widening * widening - 1.0)
 }
 
-spec fn is_within_fading(levels: [Level], start: Size, later: Level, runs: Size) -> Bool {
+spec fn is_within_fading(
+  levels: [MeasuredLevel],
+  start: Size,
+  later: MeasuredLevel,
+  runs: Size,
+) -> Bool {
   if start >= levels.size { return false }
   base = levels[start]
   growth = later.standard_error / base.standard_error - 1.0
-  chance = 2.5 * (0.5 / F64(later.blocks - 1) - 0.5 / F64(base.blocks - 1)).sqrt()
+  chance = 2.5 * (0.5 / F64(later.freedom) - 0.5 / F64(base.freedom)).sqrt()
   is_at_most_a_third_above(base, later)
     and growth <= chance * (F64(runs) / 32.0).sqrt()
     and (start == 0
       or growth <= chance + 2.0 * (base.standard_error / levels[start - 1].standard_error - 1.0))
 }
 
-spec fn is_within_chance(base: Level, later: Level) -> Bool {
-  deviation = (0.5 / F64(later.blocks - 1) - 0.5 / F64(base.blocks - 1)).sqrt()
+spec fn is_within_chance(base: MeasuredLevel, later: MeasuredLevel) -> Bool {
+  deviation = (0.5 / F64(later.freedom) - 0.5 / F64(base.freedom)).sqrt()
   later.standard_error <= base.standard_error
     or (base.standard_error > 0.0
       and later.standard_error / base.standard_error <= 1.0 + 2.5 * deviation)
@@ -235,26 +243,26 @@ spec fn is_within_chance(base: Level, later: Level) -> Bool {
 // What a user may take "leveled off" to mean, whatever the test above allows for chance: no level
 // has an error more than a third above that of the level two below `end`, from that one onward.
 // Nor is it that far above any level in between, unless it's at most an eighth of the usual error.
-pub spec fn stops_growing_by(levels: [Level], end: Int) -> Bool {
+pub spec fn stops_growing_by(levels: [MeasuredLevel], end: Int) -> Bool {
   2 <= end < levels.size
     and every k in end - 1..levels.size { is_at_most_a_third_above(levels[end - 2], levels[k]) }
     and never_climbs_from(levels, end - 2)
 }
 
-spec fn never_climbs_from(levels: [Level], start: Size) -> Bool {
+spec fn never_climbs_from(levels: [MeasuredLevel], start: Size) -> Bool {
   every k in start..levels.size {
     levels[k].standard_error <= levels[0].standard_error / 8.0
       or every earlier in start..k { is_at_most_a_third_above(levels[earlier], levels[k]) }
   }
 }
 
-spec fn is_at_most_a_third_above(base: Level, later: Level) -> Bool {
+spec fn is_at_most_a_third_above(base: MeasuredLevel, later: MeasuredLevel) -> Bool {
   later.standard_error <= base.standard_error
     or (base.standard_error > 0.0 and later.standard_error / base.standard_error <= 1.33)
 }
 
 // Once the error has stopped growing, no level is much above the widest error up to there.
-pub proof fn no_level_is_much_wider(levels: [Level], end: Int, widest: F64) {
+pub proof fn no_level_is_much_wider(levels: [MeasuredLevel], end: Int, widest: F64) {
   require stops_growing_by(levels, end), widest > 0.0
   require every k in 0..=end { not (levels[k].standard_error > widest) }
 

@@ -149,32 +149,18 @@ pub fn Pool.levels(self) -> List<Level> {
   claim every k, tally in @within.tallies { (k < result.size) == (tally.blocks - tally.runs >= 31) }
   claim if result.size > 0 { @within.varies() == (result[0].standard_error > 0.0) }
 
-  var levels = List<Level>()
-  for k, tally in @within.tallies {
-    if tally.freedom() < min_blocks - 1 { break }
-    levels.push(Level {
-      block_size: 1 << k,
-      blocks: tally.blocks,
-      standard_error: @within.standard_error(k),
-    })
+  // These are the levels that the estimate goes by.
+  claim result.size == @within.levels().size
+  claim every k, measured in @within.levels() {
+    measured.block_size == result[k].block_size
+      and identical(measured.standard_error, result[k].standard_error)
+      and measured.freedom == @within.tallies[k].blocks - @within.tallies[k].runs
   }
 
-  levels
-}
-
-// The test for a plateau takes what chance explains from a level's blocks. So give it the number
-// that one run would need to measure that level as well as the pool does.
-fn Pool.levels_as_one_run(self) -> List<Level> {
-  claim result.size == @levels().size
-  claim every k, level in result {
-    level.block_size == @levels()[k].block_size
-      and identical(level.standard_error, @levels()[k].standard_error)
-      and level.blocks - 1 == @within.tallies[k].blocks - @within.tallies[k].runs
-  }
-
-  var levels = @levels()
-  for k in 0..levels.size { levels[k].blocks = @within.tallies[k].freedom() + 1 }
-  levels
+  List.filled_by(@within.level_count(), k => {
+    blocks = @within.tallies[k].blocks
+    Level { block_size: 1 << k, blocks, standard_error: @within.error_at(k) }
+  })
 }
 
 // Until the error has leveled off, there's nothing to judge the runs' scatter by.
@@ -182,12 +168,12 @@ fn Pool.runs_disagree(self) -> Bool {
   claim result
     == any end in 0..@levels().size { @ends_first_plateau(end) and @scatters_beyond(end) }
 
-  levels = @levels_as_one_run()
+  levels = @within.levels()
   up_to_pooled_plateau(levels, @run_count()) is some(used) and @between.disagrees_with(used)
 }
 
 spec fn Pool.ends_first_plateau(self, end: Int) -> Bool {
-  first_pooled_plateau_ends_at(@levels_as_one_run(), @run_count(), end)
+  first_pooled_plateau_ends_at(@within.levels(), @run_count(), end)
 }
 
 // The test as README.md defines it, for the plateau that ends at this level.
@@ -195,7 +181,7 @@ spec fn Pool.scatters_beyond(self, end: Int) -> Bool {
   if @run_count() < 2 or not (0 <= end < @levels().size) { return false }
   tally = @within.tallies[end]
   deviation = (0.5 / F64(@run_count() - 1) + 0.5 / F64(tally.blocks - tally.runs)).sqrt()
-  error = widest_error(@levels_as_one_run()[..end + 1])
+  error = widest_error(@within.levels()[..end + 1])
   @between.steady_error() / error / @between.leeway() > 1.06 + 2.5 * deviation
 }
 
@@ -221,12 +207,12 @@ pub fn Pool.estimate(self) -> Estimate fails NoPoolEstimate {
   // The error has leveled off, and the bar is the widest of the three that it has to cover.
   claim if succeeds {
     any end, level in @levels() {
-      used = @levels_as_one_run()[..end + 1]
-      shares = @within.shares_of(@levels_as_one_run(), end)
+      used = @within.levels()[..end + 1]
+      shares = @within.shares_of(@within.levels(), end)
       scatter = @between.scatter_error(widest_error(used), shares)
       level.block_size == result.block_size
         and @ends_first_plateau(end)
-        and stops_growing_by(@levels_as_one_run(), end)
+        and stops_growing_by(@within.levels(), end)
         and identical(result.standard_error, max(max(widest_error(used), scatter), @usual_error()))
     }
   }
@@ -244,7 +230,7 @@ pub fn Pool.estimate(self) -> Estimate fails NoPoolEstimate {
 
   if @count() < @minimum { fail :too_short }
   if not @within.varies() { fail :no_variation }
-  levels = @levels_as_one_run()
+  levels = @within.levels()
   used = up_to_pooled_plateau(levels, @run_count()) else fail :still_growing
   if @run_count() < min_runs and @runs_disagree() {
     fail :disagreeing(@extremes else panic("a pool with levels has a run"))
@@ -291,7 +277,7 @@ pub fn Pool.forecast(self, goal: Target) -> PoolForecast {
   }
 
   claim if (@estimate() fails :still_growing) and @mean() is some(mean) {
-    length = length_to_meet(goal, @count(), mean, widest_error(@levels()))
+    length = length_to_meet(goal, @count(), mean, widest_error(@within.levels()))
     if length < int_limit {
       result is :unsettled(samples) and samples == max(Int(length.ceil()) - @count(), @count())
     } else {
@@ -318,7 +304,7 @@ fn Pool.forecast_without_estimate(self, goal: Target, reason: NoPoolEstimate) ->
     :no_variation => :no_variation
     :still_growing => {
       allowed = goal.allowed_error(@mean() else panic("a pool that varies has a mean"))
-      more = more_samples(@count(), widest_error(@levels()), allowed, fewest: @count())
+      more = more_samples(@count(), widest_error(@within.levels()), allowed, fewest: @count())
       :unsettled(more else return :out_of_reach)
     }
     :disagreeing(_) => :needs_runs(min_runs - @run_count())
@@ -329,7 +315,7 @@ fn Pool.forecast_without_estimate(self, goal: Target, reason: NoPoolEstimate) ->
 pub fn Pool.meets(self, goal: Target) -> Bool {
   claim result == (@estimate() returns leveled and is_within(leveled, goal))
   claim if result {
-    any end in 0..@levels().size { stops_growing_by(@levels_as_one_run(), end) }
+    any end in 0..@levels().size { stops_growing_by(@within.levels(), end) }
   }
 
   claim if @run_count() < 32 and @runs_disagree() { not result }
@@ -337,7 +323,7 @@ pub fn Pool.meets(self, goal: Target) -> Bool {
   @forecast(goal) is :met(_)
 }
 
-proof fn covers_every_level(levels: [Level], end: Int, bar: F64) {
+proof fn covers_every_level(levels: [MeasuredLevel], end: Int, bar: F64) {
   require stops_growing_by(levels, end), levels[0].standard_error > 0.0
   require not (bar < widest_error(levels[..end + 1]))
 

@@ -2,7 +2,7 @@
 // differences between runs don't show here.
 
 import ./ladder { Ladder, counts_are_exact }
-import ./plateau { Level, lasting_errors, widest_error }
+import ./plateau { MeasuredLevel, lasting_errors, min_freedom, widest_error }
 import ./scale { Scale }
 
 // A summary of one level's completed blocks, in all the runs.
@@ -65,10 +65,22 @@ pub fn Within.add(edit self, ladder: Ladder, scale: Scale) {
   top.squared_lengths += F64(ladder.count).powi(2)
 }
 
+// Returns the number of levels that have enough degrees of freedom to be used.
+pub fn Within.level_count(self) -> Size {
+  @tallies.find_where(tally => tally.freedom() < min_freedom) else @tallies.size
+}
+
+pub fn Within.levels(self) -> List<MeasuredLevel> {
+  List.filled_by(@level_count(), k => {
+    freedom = @tallies[k].freedom()
+    MeasuredLevel { block_size: 1 << k, freedom, standard_error: @error_at(k) }
+  })
+}
+
 // Returns the standard error that the mean would have if level k's blocks were independent. It goes
 // by the blocks that all the samples would fill, or those left over at the end of each run would
 // look like growth.
-pub fn Within.standard_error(self, k: Size) -> F64 {
+pub fn Within.error_at(self, k: Size) -> F64 {
   require k < @tallies.size, @tallies[k].freedom() >= 1
 
   variance = @tallies[k].squares / F64(@tallies[k].freedom())
@@ -77,7 +89,7 @@ pub fn Within.standard_error(self, k: Size) -> F64 {
 
 // Returns true if any run varies within itself. That can show before any level has enough blocks.
 pub fn Within.varies(self) -> Bool {
-  @tallies.first() is some(tally) and tally.freedom() >= 1 and @standard_error(0) > 0.0
+  @tallies.first() is some(tally) and tally.freedom() >= 1 and @error_at(0) > 0.0
 }
 
 // A run that's shorter than the plateau's blocks has only felt part of the correlation, so its mean
@@ -90,7 +102,7 @@ pub data Shares {
 }
 
 // A run's share is read off a straight line between the levels on either side of its length.
-pub fn Within.shares_of(self, levels: [Level], end: Size) -> Shares {
+pub fn Within.shares_of(self, levels: [MeasuredLevel], end: Size) -> Shares {
   require end < levels.size
 
   plateau_error = widest_error(levels[..end + 1])

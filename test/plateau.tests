@@ -1,9 +1,12 @@
-import ../plateau { Level, lasting_errors, up_to_plateau, up_to_pooled_plateau, widest_error }
+import ../plateau {
+  MeasuredLevel, lasting_errors, up_to_plateau, up_to_pooled_plateau, widest_error,
+}
 
 // Returns levels with these errors, of which the last has 32 blocks.
-fn levels_of(errors: [F64]) -> List<Level> {
+fn levels_of(errors: [F64]) -> List<MeasuredLevel> {
   List.filled_by(errors.size, k => {
-    Level { block_size: 1 << k, blocks: 32 << (errors.size - 1 - k), standard_error: errors[k] }
+    blocks = 32 << (errors.size - 1 - k)
+    MeasuredLevel { block_size: 1 << k, freedom: blocks - 1, standard_error: errors[k] }
   })
 }
 
@@ -70,10 +73,10 @@ test "a dip lowers the error only of runs that are no longer than its blocks" {
 
 // Returns the levels that this many runs are expected to have, if the top level has 3 blocks in
 // each. `variance` gives the variance of a block's mean times its size.
-fn pooled_levels(runs: Size, top: Size, variance: fn(F64) -> F64) -> List<Level> {
+fn pooled_levels(runs: Size, top: Size, variance: fn(F64) -> F64) -> List<MeasuredLevel> {
   List.filled_by(top + 1, k => {
-    blocks = runs * ((3 << (top - k)) - 1) + 1
-    Level { block_size: 1 << k, blocks, standard_error: variance(F64(1 << k)).sqrt() }
+    freedom = runs * ((3 << (top - k)) - 1)
+    MeasuredLevel { block_size: 1 << k, freedom, standard_error: variance(F64(1 << k)).sqrt() }
   })
 }
 
