@@ -1,7 +1,7 @@
 // Summarizes the means of a pool's runs, and works out the error that their scatter implies.
 
 import ./ladder { Ladder }
-import ./plateau { MeasuredLevel, widest_error }
+import ./plateau { Plateau }
 import ./scale { Scale }
 import ./within { Shares }
 
@@ -134,20 +134,16 @@ pub fn Between.leeway(self) -> F64 {
 
 // Returns true if the runs' means scatter more than the plateau's error explains. That error can be
 // 6% too narrow, and both errors are uncertain, so 2.5 standard deviations are allowed on top.
-pub fn Between.disagrees_with(self, plateau: [MeasuredLevel]) -> Bool {
-  require not plateau.is_empty()
-
+pub fn Between.disagrees_with(self, plateau: Plateau) -> Bool {
   // Scatter that the plateau's error covers is never called disagreement, and three times it always
   // is, once the leeway is allowed for.
-  claim if result {
-    @runs >= 2 and @steady_error() / widest_error(plateau) > 1.06
-  }
+  claim if result { @runs >= 2 and @steady_error() / plateau.error() > 1.06 }
 
-  claim if @runs >= 2 and @steady_error() / widest_error(plateau) / @leeway() >= 3.0 { result }
+  claim if @runs >= 2 and @steady_error() / plateau.error() / @leeway() >= 3.0 { result }
 
   if @runs < 2 { return false }
-  deviation = (0.5 / F64(@runs - 1) + 0.5 / F64(plateau[plateau.size - 1].freedom)).sqrt()
-  @steady_error() / widest_error(plateau) / @leeway() > 1.06 + 2.5 * deviation
+  deviation = (0.5 / F64(@runs - 1) + 0.5 / F64(plateau.last_level().freedom)).sqrt()
+  @steady_error() / plateau.error() / @leeway() > 1.06 + 2.5 * deviation
 }
 
 // It holds nothing but its scale and twelve numbers, however many runs there are.

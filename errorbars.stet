@@ -11,9 +11,8 @@ must only panic explicitly
 import ./between { Between }
 import ./ladder { Ladder, counts_are_exact }
 import ./plateau {
-  MeasuredLevel, first_plateau_ends_at, first_pooled_plateau_ends_at, inefficiency, min_blocks,
-  min_samples, no_level_is_much_wider, plateau_ends_at, stops_growing_by, up_to_plateau,
-  up_to_pooled_plateau, widest_error,
+  MeasuredLevel, Plateau, find_plateau, first_plateau_ends_at, first_pooled_plateau_ends_at,
+  min_blocks, min_samples, no_level_is_much_wider, plateau_ends_at, stops_growing_by, widest_error,
 }
 import ./scale { Scale }
 import ./target { int_limit, more_samples }
@@ -225,21 +224,20 @@ pub fn Run.estimate(self) -> Estimate fails NoEstimate {
   if @count() < @minimum { fail :too_short }
   levels = @measured_levels()
   if not (levels[0].standard_error > 0.0) { fail :no_variation }
-  used = up_to_plateau(levels) else fail :still_growing
-  proof no_level_is_much_wider(levels, used.size - 1, widest_error(used))
-  prove identical(used[0], levels[0])
+  plateau = find_plateau(levels, runs: 1) else fail :still_growing
+  proof no_level_is_much_wider(plateau.levels, plateau.end, plateau.error())
 
   // The run has 32 of the plateau's longest blocks, and each is worth over 2.5 independent samples.
-  spec top = levels[used.size - 1]
+  spec top = plateau.last_level()
   prove @count() >= 32 * top.block_size
-  prove F64(top.block_size) >= 8.0 * (inefficiency(used) - 1.0)
+  prove F64(top.block_size) >= 8.0 * (plateau.inefficiency() - 1.0)
   prove top.block_size >= 4
-  proof bound_effective_samples(@count(), top.block_size, inefficiency(used))
+  proof bound_effective_samples(@count(), top.block_size, plateau.inefficiency())
   Estimate {
     mean: @mean() else panic("a run with levels has a mean"),
-    standard_error: widest_error(used),
-    effective_samples: F64(@count()) / inefficiency(used),
-    block_size: used[used.size - 1].block_size,
+    standard_error: plateau.error(),
+    effective_samples: F64(@count()) / plateau.inefficiency(),
+    block_size: plateau.last_level().block_size,
   }
 }
 

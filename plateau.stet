@@ -25,6 +25,41 @@ const steep_growth = 1.33
 // In a pool of more runs than this, a plateau may have the last of a fading correlation.
 const many_runs = 32
 
+// All the levels of a run or a pool that has leveled off, and the one at which its plateau ends.
+pub data Plateau { levels: List<MeasuredLevel>, end: Size } where end < levels.size
+
+pub fn Plateau.last_level(self) -> MeasuredLevel { @levels[@end] }
+
+// A plateau's error is the widest of any level up to its end.
+pub fn Plateau.error(self) -> F64 { widest_error(@levels[..@end + 1]) }
+
+pub fn Plateau.inefficiency(self) -> F64 { inefficiency(@levels[..@end + 1]) }
+
+// Returns the first plateau in the levels of this many runs, or none if they're still growing.
+pub fn find_plateau(take levels: List<MeasuredLevel>, runs: Size) -> Plateau? {
+  claim (result is none)
+    == every end in 0..levels.size { not first_pooled_plateau_ends_at(levels, runs, end) }
+  claim if result is some(found) { first_pooled_plateau_ends_at(levels, runs, found.end) }
+  claim if result is some(found) {
+    stops_growing_by(levels, found.end) and identical(found.levels, levels)
+  }
+
+  // Up to 32 runs have only a single run's test.
+  claim if runs <= 32 {
+    (result is none) == every end in 0..levels.size { not plateau_ends_at(levels, end) }
+  }
+
+  claim if runs <= 32 and result is some(found) { first_plateau_ends_at(levels, found.end) }
+
+  for start in 0..levels.size {
+    if is_flat_from(levels, start) { return Plateau { levels, end: start + plateau_width - 1 } }
+  }
+
+  if not ends_by_fading(levels, runs) { return none }
+  end = levels.size - 1
+  Plateau { levels, end }
+}
+
 // Returns the fraction by which chance alone could put the later level's error above the base's.
 // The later level is made of the base's blocks, so the noise that they share cancels.
 fn chance_growth(base: MeasuredLevel, later: MeasuredLevel) -> F64 {
@@ -52,7 +87,7 @@ pub fn widest_error(levels: [MeasuredLevel]) -> F64 {
 }
 
 // Returns how many samples are worth one independent sample, if the true error is the widest here.
-pub fn inefficiency(levels: [MeasuredLevel]) -> F64 {
+fn inefficiency(levels: [MeasuredLevel]) -> F64 {
   require not levels.is_empty()
 
   claim if levels[0].standard_error > 0.0 { not (result < 1.0) }
@@ -93,29 +128,25 @@ fn grows_steeply(base: MeasuredLevel, later: MeasuredLevel) -> Bool {
   not (base.standard_error > 0.0 and later.standard_error / base.standard_error <= steep_growth)
 }
 
-// Every later level is compared, since a slower correlation can start the growth again.
-fn starts_plateau(levels: [MeasuredLevel], start: Size) -> Bool {
-  claim result == plateau_ends_at(levels, start + 2)
-
+// Says whether a plateau starts at this level, given a test of each later level's growth from it.
+// All of them are compared, since a slower correlation can start the growth again.
+fn starts_plateau(
+  levels: [MeasuredLevel],
+  start: Size,
+  is_allowed: fn(MeasuredLevel) -> Bool,
+) -> Bool {
   start + plateau_width <= levels.size
-    and levels[start + 1..].all(later => is_level_with(levels[start], later))
+    and levels[start + 1..].all(later => is_allowed(later))
     and not climbs_from(levels, start)
     and outlasts_correlation(levels[..start + plateau_width])
 }
 
-// Returns the levels up to the end of the first plateau, or none if there isn't one.
-pub fn up_to_plateau(levels: [MeasuredLevel]) -> [MeasuredLevel]? {
-  claim (result is none) == every end in 0..levels.size { not plateau_ends_at(levels, end) }
-  claim if result is some(used) { first_plateau_ends_at(levels, used.size - 1) }
-  claim if result is some(used) {
-    stops_growing_by(levels, used.size - 1) and identical(used, levels[..used.size])
-  }
+fn is_flat_from(levels: [MeasuredLevel], start: Size) -> Bool {
+  require start < levels.size
 
-  for start in 0..levels.size {
-    if starts_plateau(levels, start) { return levels[..start + plateau_width] }
-  }
+  claim result == plateau_ends_at(levels, start + 2)
 
-  none
+  starts_plateau(levels, start, later => is_level_with(levels[start], later))
 }
 
 // With many runs, chance explains so little that the last of a fading correlation counts as growth,
@@ -127,9 +158,7 @@ fn ends_by_fading(levels: [MeasuredLevel], runs: Size) -> Bool {
 
   if runs <= many_runs or levels.size < plateau_width { return false }
   start = levels.size - plateau_width
-  levels[start + 1..].all(later => is_fading(levels, start, later, runs))
-    and not climbs_from(levels, start)
-    and outlasts_correlation(levels)
+  starts_plateau(levels, start, later => is_fading(levels, start, later, runs))
 }
 
 fn is_fading(levels: [MeasuredLevel], start: Size, later: MeasuredLevel, runs: Size) -> Bool {
@@ -146,27 +175,13 @@ fn is_fading(levels: [MeasuredLevel], start: Size, later: MeasuredLevel, runs: S
     or growth <= chance + 2.0 * (base.standard_error / levels[start - 1].standard_error - 1.0)
 }
 
-// Returns the levels up to the end of the first plateau of a pool of this many runs.
-pub fn up_to_pooled_plateau(levels: [MeasuredLevel], runs: Size) -> [MeasuredLevel]? {
-  claim (result is none)
-    == every end in 0..levels.size { not first_pooled_plateau_ends_at(levels, runs, end) }
-  claim if result is some(used) { first_pooled_plateau_ends_at(levels, runs, used.size - 1) }
-  claim if result is some(used) {
-    stops_growing_by(levels, used.size - 1) and identical(used, levels[..used.size])
-  }
-
-  if up_to_plateau(levels) is some(used) { return used }
-  if ends_by_fading(levels, runs) { levels } else { none }
-}
-
 // Returns the error that's sure to be in a run of 1, 2, 4, ... samples, up to the size of the
 // blocks at the plateau's end. It's the widest up to that length, less what longer blocks show to
 // cancel.
-pub fn lasting_errors(levels: [MeasuredLevel], end: Size) -> List<F64> {
-  require end < levels.size
+pub fn lasting_errors(plateau: Plateau) -> List<F64> {
+  claim result.size == plateau.end + 1
 
-  claim result.size == end + 1
-
+  Plateau { levels, end } = plateau
   var errors = List.filled_by(end + 1, k => widest_error(levels[..k + 1]))
   for k, later in levels {
     for base in levels[..k] {

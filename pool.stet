@@ -164,12 +164,8 @@ pub fn Pool.levels(self) -> List<Level> {
 }
 
 // Until the error has leveled off, there's nothing to judge the runs' scatter by.
-fn Pool.runs_disagree(self) -> Bool {
-  claim result
-    == any end in 0..@levels().size { @ends_first_plateau(end) and @scatters_beyond(end) }
-
-  levels = @within.levels()
-  up_to_pooled_plateau(levels, @run_count()) is some(used) and @between.disagrees_with(used)
+spec fn Pool.runs_disagree(self) -> Bool {
+  any end in 0..@levels().size { @ends_first_plateau(end) and @scatters_beyond(end) }
 }
 
 spec fn Pool.ends_first_plateau(self, end: Int) -> Bool {
@@ -208,7 +204,7 @@ pub fn Pool.estimate(self) -> Estimate fails NoPoolEstimate {
   claim if succeeds {
     any end, level in @levels() {
       used = @within.levels()[..end + 1]
-      shares = @within.shares_of(@within.levels(), end)
+      shares = @within.shares_of(Plateau { levels: @within.levels(), end })
       scatter = @between.scatter_error(widest_error(used), shares)
       level.block_size == result.block_size
         and @ends_first_plateau(end)
@@ -228,25 +224,36 @@ pub fn Pool.estimate(self) -> Estimate fails NoPoolEstimate {
     identical(result.effective_samples, F64(@count()) / (widening * widening))
   }
 
+  @assess().estimate
+}
+
+// What a pool's plateau shows. If the runs disagree, there are at least 32 of them.
+type Assessment { estimate: Estimate, runs_disagree: Bool }
+
+fn Pool.assess(self) -> Assessment fails NoPoolEstimate {
+  claim if succeeds { result.runs_disagree == @runs_disagree() }
+
   if @count() < @minimum { fail :too_short }
   if not @within.varies() { fail :no_variation }
-  levels = @within.levels()
-  used = up_to_pooled_plateau(levels, @run_count()) else fail :still_growing
-  if @run_count() < min_runs and @runs_disagree() {
+  plateau = find_plateau(@within.levels(), @run_count()) else fail :still_growing
+  runs_disagree = @between.disagrees_with(plateau)
+  if runs_disagree and @run_count() < min_runs {
     fail :disagreeing(@extremes else panic("a pool with levels has a run"))
   }
 
   usual = @usual_error()
-  scatter = @between.scatter_error(widest_error(used), @within.shares_of(levels, used.size - 1))
-  standard_error = max(max(widest_error(used), scatter), usual)
-  proof covers_every_level(levels, used.size - 1, standard_error)
+  scatter = @between.scatter_error(plateau.error(), @within.shares_of(plateau))
+  standard_error = max(max(plateau.error(), scatter), usual)
+  proof covers_every_level(plateau.levels, plateau.end, standard_error)
   widening = standard_error / usual
-  Estimate {
+  estimate = Estimate {
     mean: @mean() else panic("a pool with levels has a mean"),
     standard_error,
     effective_samples: F64(@count()) / (widening * widening),
-    block_size: used[used.size - 1].block_size,
+    block_size: plateau.last_level().block_size,
   }
+
+  Assessment { estimate, runs_disagree }
 }
 
 // Says whether the pool meets the target, and if not, how many more samples or runs it needs.
@@ -285,10 +292,13 @@ pub fn Pool.forecast(self, goal: Target) -> PoolForecast {
     }
   }
 
-  estimate = @estimate() catch reason { return @forecast_without_estimate(goal, reason) }
+  Assessment { estimate, runs_disagree } = @assess() catch reason {
+    return @forecast_without_estimate(goal, reason)
+  }
+
   allowed = goal.allowed_error(estimate.mean)
   if estimate.standard_error <= allowed { return :met(estimate) }
-  if @runs_disagree() {
+  if runs_disagree {
     // Each run is then one sample of their scatter.
     more = more_samples(@run_count(), estimate.standard_error, allowed, fewest: 1)
     return :needs_runs(more else return :out_of_reach)

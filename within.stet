@@ -2,7 +2,7 @@
 // differences between runs don't show here.
 
 import ./ladder { Ladder, counts_are_exact }
-import ./plateau { MeasuredLevel, lasting_errors, min_freedom, widest_error }
+import ./plateau { MeasuredLevel, Plateau, lasting_errors, min_freedom }
 import ./scale { Scale }
 
 // A summary of one level's completed blocks, in all the runs.
@@ -102,17 +102,15 @@ pub data Shares {
 }
 
 // A run's share is read off a straight line between the levels on either side of its length.
-pub fn Within.shares_of(self, levels: [MeasuredLevel], end: Size) -> Shares {
-  require end < levels.size
-
-  plateau_error = widest_error(levels[..end + 1])
-  lasting = lasting_errors(levels, end)
+pub fn Within.shares_of(self, plateau: Plateau) -> Shares {
+  plateau_error = plateau.error()
+  lasting = lasting_errors(plateau)
   by_level = lasting.map(error => (error / plateau_error).powi(2))
-  var shares = Shares { uncanceled: (lasting[0] / levels[0].standard_error).powi(2) }
+  var shares = Shares { uncanceled: (lasting[0] / plateau.levels[0].standard_error).powi(2) }
   for k, tally in @tallies {
     runs = F64(tally.runs - (@tallies.get(k + 1)?.runs else 0))
-    share = by_level[min(k, end)]
-    rise = by_level[min(k + 1, end)] - share
+    share = by_level[min(k, plateau.end)]
+    rise = by_level[min(k + 1, plateau.end)] - share
     shares.total += share * runs + rise * (tally.lengths.ldexp(-k) - runs)
     by_length = share * tally.lengths + rise * (tally.squared_lengths.ldexp(-k) - tally.lengths)
     shares.mean_by_length += by_length / F64(@count)

@@ -1,6 +1,4 @@
-import ../plateau {
-  MeasuredLevel, lasting_errors, up_to_plateau, up_to_pooled_plateau, widest_error,
-}
+import ../plateau { MeasuredLevel, Plateau, find_plateau, lasting_errors }
 
 // Returns levels with these errors, of which the last has 32 blocks.
 fn levels_of(errors: [F64]) -> List<MeasuredLevel> {
@@ -10,9 +8,7 @@ fn levels_of(errors: [F64]) -> List<MeasuredLevel> {
   })
 }
 
-fn plateau_error(errors: [F64]) -> F64? {
-  up_to_plateau(levels_of(errors)).map(used => widest_error(used))
-}
+fn plateau_error(errors: [F64]) -> F64? { find_plateau(levels_of(errors), runs: 1)?.error() }
 
 test "a plateau takes three levels" {
   expect plateau_error([]) is none and plateau_error([1.0, 1.0]) is none
@@ -56,19 +52,23 @@ test "flat levels don't count until their blocks outlast the correlation" {
 }
 
 test "an error lasts unless it falls by more than chance explains" {
-  expect lasting_errors(levels_of([1.0, 1.2, 1.1, 1.1, 0.9]), end: 2) == [1.0, 1.2, 1.2]
-  expect lasting_errors(levels_of([1.0, 0.0, 0.0, 0.0, 0.0]), end: 2) == [0.0, 0.0, 0.0]
+  expect lasting_errors(Plateau { levels: levels_of([1.0, 1.2, 1.1, 1.1, 0.9]), end: 2 })
+    == [1.0, 1.2, 1.2]
+  expect lasting_errors(Plateau { levels: levels_of([1.0, 0.0, 0.0, 0.0, 0.0]), end: 2 })
+    == [0.0, 0.0, 0.0]
 }
 
 test "what's left of a pattern in the longest blocks doesn't last" {
   // Each variance is 1, plus a part that halves at each level.
   levels = levels_of([17.0, 9.0, 5.0, 3.0, 2.0].map(variance => variance.sqrt()))
-  expect lasting_errors(levels, end: 2).all(error => error.is_near(1.0, 1e-9))
+  expect lasting_errors(Plateau { levels, end: 2 }).all(error => error.is_near(1.0, 1e-9))
 }
 
 test "a dip lowers the error only of runs that are no longer than its blocks" {
-  expect lasting_errors(levels_of([1.0, 0.5, 0.8, 1.0, 1.0, 1.0]), end: 5)[3..] == [1.0, 1.0, 1.0]
-  expect lasting_errors(levels_of([1.0, 0.5, 0.8, 1.0, 1.0, 1.0]), end: 5)[..2] == [0.0, 0.0]
+  expect lasting_errors(Plateau { levels: levels_of([1.0, 0.5, 0.8, 1.0, 1.0, 1.0]), end: 5 })[3..]
+    == [1.0, 1.0, 1.0]
+  expect lasting_errors(Plateau { levels: levels_of([1.0, 0.5, 0.8, 1.0, 1.0, 1.0]), end: 5 })[..2]
+    == [0.0, 0.0]
 }
 
 // Returns the levels that this many runs are expected to have, if the top level has 3 blocks in
@@ -89,16 +89,16 @@ type Top = Int where 2 <= it <= 12
 
 test "runs that level off in a pool of 40 do in any larger one" (memory: u8, top: Top, more: u32) {
   variance = correlated_variance(F64(memory) / 256.0, _)
-  if up_to_pooled_plateau(pooled_levels(40, top, variance), 40) is none { return }
+  if find_plateau(pooled_levels(40, top, variance), 40) is none { return }
   runs = 40 + Int(more)
-  expect up_to_pooled_plateau(pooled_levels(runs, top, variance), runs) is not none
+  expect find_plateau(pooled_levels(runs, top, variance), runs) is not none
 }
 
 // Says whether a pool levels off, if its errors are 1 at first, and these at its last four levels.
 fn levels_off(runs: Size, last: [F64]) -> Bool {
   errors = List.filled(6, 1.0) + copy last
   levels = pooled_levels(runs, 9, size => errors[size.frexp().1 - 1].powi(2))
-  up_to_pooled_plateau(levels, runs) is not none
+  find_plateau(levels, runs) is not none
 }
 
 test "many runs may grow by as much as chance would explain in 32" {
@@ -117,7 +117,7 @@ test "however many runs there are, no level may be over a third above the platea
   // Only one run is long enough for these levels, so chance would explain anything in 32.
   for (last, is_plateau) in [(1.32, true), (1.34, false)] {
     levels = levels_of([1.0, 1.0, 1.0, 1.0, 1.0, 1.5, 1.8, 1.5 * last])
-    expect (up_to_pooled_plateau(levels, 1_000_000) is not none) == is_plateau
-    expect up_to_pooled_plateau(levels, 32) is none
+    expect (find_plateau(levels, 1_000_000) is not none) == is_plateau
+    expect find_plateau(levels, 32) is none
   }
 }
