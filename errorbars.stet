@@ -9,7 +9,9 @@ part pool
 must only panic explicitly
 
 import ./between { Between }
+import ./disagreement { leeway, means_disagree }
 import ./ladder { Ladder, counts_are_exact }
+import ./offsets { error_with_offsets }
 import ./plateau {
   MeasuredLevel, Plateau, find_plateau, first_plateau_ends_at, first_pooled_plateau_ends_at,
   min_blocks, min_samples, no_level_is_much_wider, plateau_ends_at, stops_growing_by, widest_error,

@@ -73,21 +73,6 @@ pub fn Ladder.total(self) -> F64 {
   total
 }
 
-// Returns the least variance that any level implies for one value. A single outlier adds alike to
-// every level that has it, while a pattern that cancels drops out.
-pub fn Ladder.least_variance(self) -> F64 {
-  require @count >= 2
-
-  var least = F64.infinity()
-  for k, tally in @tallies {
-    if tally.blocks >= 2 {
-      least = min(least, tally.squares.ldexp(k) / F64(tally.blocks - 1))
-    }
-  }
-
-  least
-}
-
 // Makes it as if every value so far had been halved this many times.
 pub fn Ladder.halve(edit self, times: Size) {
   claim @count == old @count

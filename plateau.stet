@@ -62,7 +62,7 @@ pub fn find_plateau(take levels: List<MeasuredLevel>, runs: Size) -> Plateau? {
 
 // Returns the fraction by which chance alone could put the later level's error above the base's.
 // The later level is made of the base's blocks, so the noise that they share cancels.
-fn chance_growth(base: MeasuredLevel, later: MeasuredLevel) -> F64 {
+pub fn chance_growth(base: MeasuredLevel, later: MeasuredLevel) -> F64 {
   allowed_deviations * (0.5 / F64(later.freedom) - 0.5 / F64(base.freedom)).sqrt()
 }
 
@@ -173,34 +173,6 @@ fn is_fading(levels: [MeasuredLevel], start: Size, later: MeasuredLevel, runs: S
   // Each of the plateau's two steps may be as large as the one before them, if there is one.
   start == 0
     or growth <= chance + 2.0 * (base.standard_error / levels[start - 1].standard_error - 1.0)
-}
-
-// Returns the error that's sure to be in a run of 1, 2, 4, ... samples, up to the size of the
-// blocks at the plateau's end. It's the widest up to that length, less what longer blocks show to
-// cancel.
-pub fn lasting_errors(plateau: Plateau) -> List<F64> {
-  claim result.size == plateau.end + 1
-
-  Plateau { levels, end } = plateau
-  var errors = List.filled_by(end + 1, k => widest_error(levels[..k + 1]))
-  for k, later in levels {
-    for base in levels[..k] {
-      left = error_left_after_fall(base, later) else continue
-      for edit error in errors[..min(k, end) + 1] { error = min(error, left) }
-    }
-  }
-
-  errors
-}
-
-// Returns none unless the error falls by more than chance explains. The later level may still hold
-// some of the pattern that's canceling. But a pattern adds no more to a long block's sum than to a
-// short one's, so what lasts is the rate at which the variance of that sum grows.
-fn error_left_after_fall(base: MeasuredLevel, later: MeasuredLevel) -> F64? {
-  ratio = later.standard_error / base.standard_error
-  if not (ratio < 1.0 - chance_growth(base, later)) { return none }
-  (short, long) = (F64(base.block_size), F64(later.block_size))
-  base.standard_error * max((ratio * ratio * long - short) / (long - short), 0.0).sqrt()
 }
 
 // The plateau as README.md defines it. The numbers are written out, so that a change to one of the

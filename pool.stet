@@ -178,7 +178,7 @@ spec fn Pool.scatters_beyond(self, end: Int) -> Bool {
   tally = @within.tallies[end]
   deviation = (0.5 / F64(@run_count() - 1) + 0.5 / F64(tally.blocks - tally.runs)).sqrt()
   error = widest_error(@within.levels()[..end + 1])
-  @between.steady_error() / error / @between.leeway() > 1.06 + 2.5 * deviation
+  @between.scatter() / error / leeway(@between, @within) > 1.06 + 2.5 * deviation
 }
 
 fn Pool.usual_error(self) -> F64 {
@@ -203,13 +203,13 @@ pub fn Pool.estimate(self) -> Estimate fails NoPoolEstimate {
   // The error has leveled off, and the bar is the widest of the three that it has to cover.
   claim if succeeds {
     any end, level in @levels() {
-      used = @within.levels()[..end + 1]
-      shares = @within.shares_of(Plateau { levels: @within.levels(), end })
-      scatter = @between.scatter_error(widest_error(used), shares)
+      widest = widest_error(@within.levels()[..end + 1])
+      plateau = Plateau { levels: @within.levels(), end }
+      with_offsets = error_with_offsets(@between, @within, plateau)
       level.block_size == result.block_size
         and @ends_first_plateau(end)
         and stops_growing_by(@within.levels(), end)
-        and identical(result.standard_error, max(max(widest_error(used), scatter), @usual_error()))
+        and identical(result.standard_error, max(max(widest, with_offsets), @usual_error()))
     }
   }
 
@@ -236,14 +236,14 @@ fn Pool.assess(self) -> Assessment fails NoPoolEstimate {
   if @count() < @minimum { fail :too_short }
   if not @within.varies() { fail :no_variation }
   plateau = find_plateau(@within.levels(), @run_count()) else fail :still_growing
-  runs_disagree = @between.disagrees_with(plateau)
+  runs_disagree = means_disagree(@between, @within, plateau)
   if runs_disagree and @run_count() < min_runs {
     fail :disagreeing(@extremes else panic("a pool with levels has a run"))
   }
 
   usual = @usual_error()
-  scatter = @between.scatter_error(plateau.error(), @within.shares_of(plateau))
-  standard_error = max(max(plateau.error(), scatter), usual)
+  with_offsets = error_with_offsets(@between, @within, plateau)
+  standard_error = max(max(plateau.error(), with_offsets), usual)
   proof covers_every_level(plateau.levels, plateau.end, standard_error)
   widening = standard_error / usual
   estimate = Estimate {

@@ -1,8 +1,8 @@
-// Adds up the levels of a pool's runs. Each block is measured from its own run's mean, so the
-// differences between runs don't show here.
+// Adds up how a pool's runs vary within themselves. Each block is measured from its own run's mean,
+// so the differences between runs don't show here.
 
 import ./ladder { Ladder, counts_are_exact }
-import ./plateau { MeasuredLevel, Plateau, lasting_errors, min_freedom }
+import ./plateau { MeasuredLevel, min_freedom }
 import ./scale { Scale }
 
 // A summary of one level's completed blocks, in all the runs.
@@ -18,9 +18,48 @@ pub data PooledTally {
 // Returns the degrees of freedom. Each run's own mean uses up one of its blocks.
 pub fn PooledTally.freedom(self) -> Int { @blocks - @runs }
 
+// Sums over the runs of the variance of each one's samples, which is 0 for a single sample.
+pub data RunVariances {
+  unweighted: F64 = 0.0,
+  by_length: F64 = 0.0,  // Each variance is multiplied by its run's length.
+  least: F64 = 0.0,      // Each is the least that any of its run's levels implies.
+}
+
+// Adds a run whose ladder is in the unit of `from`, to sums that are in the unit of `to`.
+fn RunVariances.add(edit self, ladder: Ladder, from: Scale, to: Scale) {
+  if ladder.count < 2 { return }
+  length = F64(ladder.count)
+  variance = to.convert_squares(ladder.tallies[0].squares, from) / (length - 1.0)
+  @unweighted += variance
+  @by_length += length * variance
+  @least += to.convert_squares(least_variance(ladder), from)
+}
+
+fn RunVariances.halve(edit self, times: Size) {
+  @unweighted = @unweighted.ldexp(-2 * times)
+  @by_length = @by_length.ldexp(-2 * times)
+  @least = @least.ldexp(-2 * times)
+}
+
+// Returns the least variance that any level implies for one sample. A single outlier adds alike to
+// every level that has it, while a pattern that cancels drops out.
+fn least_variance(ladder: Ladder) -> F64 {
+  require ladder.count >= 2
+
+  var least = F64.infinity()
+  for k, tally in ladder.tallies {
+    if tally.blocks >= 2 {
+      least = min(least, tally.squares.ldexp(k) / F64(tally.blocks - 1))
+    }
+  }
+
+  least
+}
+
 pub type Within {
   pub readonly count: Size = 0,
   pub readonly tallies: List<PooledTally> = [],
+  pub readonly variances: RunVariances = RunVariances {},
   pub readonly scale: Scale = Scale(0.0),  // Only its unit is used.
 }
   claim @count == (@tallies.first()?.blocks else 0) and @tallies.size <= 57
@@ -45,6 +84,8 @@ pub fn Within.add(edit self, ladder: Ladder, scale: Scale) {
   // A huge run that never varies mustn't set the unit, or the others' squares would round to zero.
   times = if ladder.tallies[0].squares > 0.0 { @scale.widen_to(scale) } else { 0 }
   for edit pooled in @tallies { pooled.squares = pooled.squares.ldexp(-2 * times) }
+  @variances.halve(times)
+  @variances.add(ladder, from: scale, to: @scale)
   @count = Size.of(@count + ladder.count) else panic("a pool's count can't pass 2^56")
   @tallies.grow_to(ladder.tallies.size, PooledTally {})
   spec before = @tallies
@@ -92,38 +133,16 @@ pub fn Within.varies(self) -> Bool {
   @tallies.first() is some(tally) and tally.freedom() >= 1 and @error_at(0) > 0.0
 }
 
-// A run that's shorter than the plateau's blocks has only felt part of the correlation, so its mean
-// scatters less than the plateau's error implies. So does one in which a pattern has canceled. Each
-// run has a share of that variance, up to 1.
-pub data Shares {
-  total: F64 = 0.0,
-  mean_by_length: F64 = 0.0,
-  uncanceled: F64,  // The share of the samples' own variance that lasts.
-}
-
-// A run's share is read off a straight line between the levels on either side of its length.
-pub fn Within.shares_of(self, plateau: Plateau) -> Shares {
-  plateau_error = plateau.error()
-  lasting = lasting_errors(plateau)
-  by_level = lasting.map(error => (error / plateau_error).powi(2))
-  var shares = Shares { uncanceled: (lasting[0] / plateau.levels[0].standard_error).powi(2) }
-  for k, tally in @tallies {
-    runs = F64(tally.runs - (@tallies.get(k + 1)?.runs else 0))
-    share = by_level[min(k, plateau.end)]
-    rise = by_level[min(k + 1, plateau.end)] - share
-    shares.total += share * runs + rise * (tally.lengths.ldexp(-k) - runs)
-    by_length = share * tally.lengths + rise * (tally.squared_lengths.ldexp(-k) - tally.lengths)
-    shares.mean_by_length += by_length / F64(@count)
-  }
-
-  shares
-}
-
-// It holds nothing but its count, its scale, and five numbers for each level.
+// It holds nothing but its count, its scale, three sums, and five numbers for each level.
 pub proof fn holds_five_numbers_a_level(within: Within) {
   claim identical(within, Within {
     count: within.count,
     tallies: within.tallies,
+    variances: RunVariances {
+      unweighted: within.variances.unweighted,
+      by_length: within.variances.by_length,
+      least: within.variances.least,
+    },
     scale: within.scale,
   })
 

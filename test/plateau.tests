@@ -1,12 +1,5 @@
-import ../plateau { MeasuredLevel, Plateau, find_plateau, lasting_errors }
-
-// Returns levels with these errors, of which the last has 32 blocks.
-fn levels_of(errors: [F64]) -> List<MeasuredLevel> {
-  List.filled_by(errors.size, k => {
-    blocks = 32 << (errors.size - 1 - k)
-    MeasuredLevel { block_size: 1 << k, freedom: blocks - 1, standard_error: errors[k] }
-  })
-}
+import ../plateau { MeasuredLevel, find_plateau }
+import ./support/levels { levels_of }
 
 fn plateau_error(errors: [F64]) -> F64? { find_plateau(levels_of(errors), runs: 1)?.error() }
 
@@ -49,26 +42,6 @@ test "flat levels don't count until their blocks outlast the correlation" {
   // Four samples are worth one here, so blocks have to be at least 24 long.
   expect plateau_error([1.0, 1.4, 2.0, 2.0, 2.0]) is none
   expect plateau_error([1.0, 1.4, 2.0, 2.0, 2.0, 2.0]) == 2.0
-}
-
-test "an error lasts unless it falls by more than chance explains" {
-  expect lasting_errors(Plateau { levels: levels_of([1.0, 1.2, 1.1, 1.1, 0.9]), end: 2 })
-    == [1.0, 1.2, 1.2]
-  expect lasting_errors(Plateau { levels: levels_of([1.0, 0.0, 0.0, 0.0, 0.0]), end: 2 })
-    == [0.0, 0.0, 0.0]
-}
-
-test "what's left of a pattern in the longest blocks doesn't last" {
-  // Each variance is 1, plus a part that halves at each level.
-  levels = levels_of([17.0, 9.0, 5.0, 3.0, 2.0].map(variance => variance.sqrt()))
-  expect lasting_errors(Plateau { levels, end: 2 }).all(error => error.is_near(1.0, 1e-9))
-}
-
-test "a dip lowers the error only of runs that are no longer than its blocks" {
-  expect lasting_errors(Plateau { levels: levels_of([1.0, 0.5, 0.8, 1.0, 1.0, 1.0]), end: 5 })[3..]
-    == [1.0, 1.0, 1.0]
-  expect lasting_errors(Plateau { levels: levels_of([1.0, 0.5, 0.8, 1.0, 1.0, 1.0]), end: 5 })[..2]
-    == [0.0, 0.0]
 }
 
 // Returns the levels that this many runs are expected to have, if the top level has 3 blocks in

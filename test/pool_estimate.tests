@@ -111,7 +111,7 @@ test "for any lengths, the bar agrees with the model" (seed: u32, lengths: Lengt
   estimate = pool_of(runs).estimate() catch _ { return }
   levels = model.pool_levels(runs).filter(level => level.block_size <= estimate.block_size)
   errors = levels.map(level => level.standard_error)
-    + [model.usual_error(runs), model.scatter_error(runs, estimate.block_size)]
+    + [model.usual_error(runs), model.error_with_offsets(runs, estimate.block_size)]
   expect errors.max() is some(widest) and is_close(estimate.standard_error, widest)
 }
 

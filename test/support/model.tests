@@ -47,7 +47,7 @@ pub fn usual_error(runs: [List<F64>]) -> F64 {
 }
 
 // Finds the variance of the runs' offsets that would give the scatter that their means have.
-pub fn scatter_error(runs: [List<F64>], block_size: Int) -> F64 {
+pub fn error_with_offsets(runs: [List<F64>], block_size: Int) -> F64 {
   levels = pool_levels(runs)
   all = runs.flat_map(samples => samples)
   center = mean(all)
