@@ -57,24 +57,6 @@ pub type Pool {
   claim @between.runs == (@within.tallies.first()?.runs else 0)
   claim (@extremes is none) == (@between.runs == 0)
 
-// Only the number of levels makes a pool grow.
-pub proof fn Pool.holds_only_its_summary(self) {
-  claim identical(self, Pool {
-    within: @within,
-    between: @between,
-    next_position: @next_position,
-    extremes: if @extremes is some(Extremes { lowest, highest }) {
-      Extremes {
-        lowest: RunMean { position: lowest.position, mean: lowest.mean },
-        highest: RunMean { position: highest.position, mean: highest.mean },
-      }
-    } else {
-      none
-    },
-    minimum: @minimum,
-  })
-}
-
 pub fn Pool.new() -> Pool {
   claim result.count() == 0 and result.run_count() == 0 and result.block_counts().is_empty()
   claim result.minimum == 512
@@ -161,24 +143,6 @@ pub fn Pool.levels(self) -> List<Level> {
     blocks = @within.tallies[k].blocks
     Level { block_size: 1 << k, blocks, standard_error: @within.error_at(k) }
   })
-}
-
-// Until the error has leveled off, there's nothing to judge the runs' scatter by.
-spec fn Pool.runs_disagree(self) -> Bool {
-  any end in 0..@levels().size { @ends_first_plateau(end) and @scatters_beyond(end) }
-}
-
-spec fn Pool.ends_first_plateau(self, end: Int) -> Bool {
-  first_pooled_plateau_ends_at(@within.levels(), @run_count(), end)
-}
-
-// The test as README.md defines it, for the plateau that ends at this level.
-spec fn Pool.scatters_beyond(self, end: Int) -> Bool {
-  if @run_count() < 2 or not (0 <= end < @levels().size) { return false }
-  tally = @within.tallies[end]
-  deviation = (0.5 / F64(@run_count() - 1) + 0.5 / F64(tally.blocks - tally.runs)).sqrt()
-  error = widest_error(@within.levels()[..end + 1])
-  @between.scatter() / error / leeway(@between, @within) > 1.06 + 2.5 * deviation
 }
 
 fn Pool.usual_error(self) -> F64 {
@@ -331,13 +295,4 @@ pub fn Pool.meets(self, goal: Target) -> Bool {
   claim if @run_count() < 32 and @runs_disagree() { not result }
 
   @forecast(goal) is :met(_)
-}
-
-proof fn covers_every_level(levels: [MeasuredLevel], end: Int, bar: F64) {
-  require stops_growing_by(levels, end), levels[0].standard_error > 0.0
-  require not (bar < widest_error(levels[..end + 1]))
-
-  claim every level in levels { not (level.standard_error / bar > 1.33) }
-
-  if not bar.is_nan() { no_level_is_much_wider(levels, end, bar) }
 }

@@ -87,18 +87,18 @@ test "a minimum only holds back the estimate" (
   size = each(1.0, 0.0)
   samples = correlated(seed, count, F64(memory) / 128.0 - 1.0).map(sample => size * sample)
   run = run_of(samples, minimum)
-  plain = run_of(samples)
-  expect run.count() == plain.count() and run.mean() == plain.mean()
-  expect run.block_counts() == plain.block_counts() and run.levels() == plain.levels()
+  without = run_of(samples)
+  expect run.count() == without.count() and run.mean() == without.mean()
+  expect run.block_counts() == without.block_counts() and run.levels() == without.levels()
   if count < minimum {
     expect_too_short(run, missing: max(minimum, 512) - count)
     return
   }
 
   for goal in goals {
-    expect run.forecast(goal) == plain.forecast(goal) and run.meets(goal) == plain.meets(goal)
+    expect run.forecast(goal) == without.forecast(goal) and run.meets(goal) == without.meets(goal)
   }
 
   expect (run.estimate().text() catch reason { reason.name })
-    == (plain.estimate().text() catch reason { reason.name })
+    == (without.estimate().text() catch reason { reason.name })
 }
