@@ -3,7 +3,7 @@
 
 pub module
 
-part run, pool, claims
+part run, pool, forecast, claims
 
 // A panic would cost the caller a long run.
 must only panic explicitly
@@ -17,7 +17,7 @@ import ./plateau {
   min_blocks, min_samples, no_level_is_much_wider, plateau_ends_at, stops_growing_by, widest_error,
 }
 import ./scale { Scale }
-import ./target { int_limit, more_samples }
+import ./target { int_limit, more_needed }
 import ./within { Within }
 
 pub type Target = target.Target
@@ -59,11 +59,3 @@ NoEstimate is Shown {
     }
   }
 }
-
-// How far a run is from a target.
-pub type Forecast =
-  | met(Estimate)
-  | needs(Int)  // The error has leveled off, and about this many more samples will meet the target.
-  | unsettled(Int)  // It hasn't leveled off. Add this many, which may not be enough, and ask again.
-  | no_variation  // The samples are all the same, so there's nothing to forecast from.
-  | out_of_reach  // As things stand, it would take more samples than an Int can count.

@@ -35,15 +35,6 @@ NoPoolEstimate is Shown {
   }
 }
 
-// How far a pool is from a target. Samples are to be spread over the runs that it already has.
-pub type PoolForecast =
-  | met(Estimate)
-  | needs(Int)  // The error has leveled off, and about this many more samples will meet the target.
-  | needs_runs(Int)  // The runs disagree, which longer ones won't cure. Add this many more runs.
-  | unsettled(Int)  // It hasn't leveled off. Add this many samples, and ask again.
-  | no_variation  // No run varies within itself, so there's nothing to forecast from.
-  | out_of_reach  // As things stand, it would take more samples or runs than an Int can count.
-
 // A summary of independent runs of one quantity. It doesn't keep the runs themselves.
 pub type Pool {
   within: Within,
@@ -257,32 +248,21 @@ pub fn Pool.forecast(self, goal: Target) -> PoolForecast {
   }
 
   Assessment { estimate, runs_disagree } = @assess() catch reason {
-    return @forecast_without_estimate(goal, reason)
-  }
-
-  allowed = goal.allowed_error(estimate.mean)
-  if estimate.standard_error <= allowed { return :met(estimate) }
-  if runs_disagree {
-    // Each run is then one sample of their scatter.
-    more = more_samples(@run_count(), estimate.standard_error, allowed, fewest: 1)
-    return :needs_runs(more else return :out_of_reach)
-  }
-
-  more = more_samples(@count(), estimate.standard_error, allowed, fewest: 1)
-  :needs(more else return :out_of_reach)
-}
-
-fn Pool.forecast_without_estimate(self, goal: Target, reason: NoPoolEstimate) -> PoolForecast {
-  match reason {
-    :too_short => :unsettled(@minimum - @count())
-    :no_variation => :no_variation
-    :still_growing => {
-      allowed = goal.allowed_error(@mean() else panic("a pool that varies has a mean"))
-      more = more_samples(@count(), widest_error(@within.levels()), allowed, fewest: @count())
-      :unsettled(more else return :out_of_reach)
+    return match reason {
+      :too_short => :unsettled(@minimum - @count())
+      :no_variation => :no_variation
+      :still_growing => forecast_while_growing(goal, @count(), @mean(), @within.levels()).for_pool()
+      :disagreeing(_) => :needs_runs(min_runs - @run_count())
     }
-    :disagreeing(_) => :needs_runs(min_runs - @run_count())
   }
+
+  if not runs_disagree {
+    return forecast_from_estimate(goal, @count(), estimate).for_pool()
+  }
+
+  // Each run is then one sample of their scatter.
+  by_runs = forecast_from_estimate(goal, @run_count(), estimate)
+  if by_runs is :needs(more) { :needs_runs(more) } else { by_runs.for_pool() }
 }
 
 // Returns true if the pool has an estimate, and its error is within the target.

@@ -207,25 +207,15 @@ pub fn Run.forecast(self, goal: Target) -> Forecast {
     }
   }
 
-  estimate = @estimate() catch reason { return @forecast_without_estimate(goal, reason) }
-  allowed = goal.allowed_error(estimate.mean)
-  if estimate.standard_error <= allowed { return :met(estimate) }
-  more = more_samples(@count(), estimate.standard_error, allowed, fewest: 1)
-  :needs(more else return :out_of_reach)
-}
-
-fn Run.forecast_without_estimate(self, goal: Target, reason: NoEstimate) -> Forecast {
-  match reason {
-    :too_short => :unsettled(@minimum - @count())
-    :no_variation => :no_variation
-    :still_growing => {
-      // The true error is probably wider than any so far, and it takes twice the samples to be sure
-      // of another level.
-      allowed = goal.allowed_error(@mean() else panic("a run with levels has a mean"))
-      more = more_samples(@count(), widest_error(@measured_levels()), allowed, fewest: @count())
-      :unsettled(more else return :out_of_reach)
+  estimate = @estimate() catch reason {
+    return match reason {
+      :too_short => :unsettled(@minimum - @count())
+      :no_variation => :no_variation
+      :still_growing => forecast_while_growing(goal, @count(), @mean(), @measured_levels())
     }
   }
+
+  forecast_from_estimate(goal, @count(), estimate)
 }
 
 // Returns true if the error has leveled off and is within the target. A run that's too short to

@@ -1,4 +1,4 @@
-// Precision targets, and the number of samples that it takes to reach one.
+// Precision targets, and the number of samples or runs that it takes to reach one.
 
 pub type Tolerance = F64 where it > 0.0 and it.is_finite()
 
@@ -16,9 +16,9 @@ pub fn Target.allowed_error(self, mean: F64) -> F64 {
 // The first float that's too large for an Int, which is 2^63. Only claims use it.
 pub const int_limit = 9_223_372_036_854_775_808.0
 
-// Returns how many more samples would shrink the error to the allowed one, and at least `fewest`.
-// Returns none if that's too many for an Int.
-pub fn more_samples(count: Size, error: F64, allowed: F64, fewest: Size) -> Int? {
+// Returns how much a count of samples or runs has to grow to shrink the error to the allowed one,
+// and at least `fewest`. Returns none if that's too many for an Int.
+pub fn more_needed(count: Size, error: F64, allowed: F64, fewest: Size) -> Int? {
   spec length = F64(count) * (error / allowed) * (error / allowed)
 
   claim (result is not none) == (length < int_limit)

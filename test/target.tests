@@ -1,6 +1,6 @@
-import ../target { Tolerance, more_samples }
+import ../target { Tolerance, more_needed }
 
-test more_samples {
+test more_needed {
   1000, 2.0, 1.0, 1     => 3000
   1000, 1.0001, 1.0, 1  => 1
   1000, 1e300, 1e299, 1 => 99_000
