@@ -14,8 +14,8 @@ pub fn error_with_offsets(between: Between, within: Within, plateau: Plateau) ->
   if between.runs < 2 { return 0.0 }
   lasting = lasting_errors(plateau)
   expected = expected_variances(within, lasting, plateau.error(), between.scale)
-  explained = expected.between_runs
-    + rare_event_variance(within, lasting[0], plateau.levels[0].standard_error, between.scale)
+  lasting_fraction = (lasting[0] / plateau.levels[0].standard_error).powi(2)
+  explained = expected.between_runs + rare_event_variance(between, within, lasting_fraction)
   unexplained = between.variance() - explained
   variance = expected.of_mean + unexplained * (between.pairs.same_run / between.pairs.cross_run)
   if variance > 0.0 { between.scale.distance(variance.sqrt()) } else { 0.0 }
@@ -62,12 +62,10 @@ fn expected_variances(
 // Returns the variance between the runs that rare events explain. One that lands in a short run
 // throws its mean off, but also makes it vary more within itself, at every level, than the pool's
 // samples do. Only the fraction of the samples' variance that lasts is counted.
-fn rare_event_variance(within: Within, lasting_error: F64, first_error: F64, scale: Scale) -> F64 {
-  require not within.tallies.is_empty()
-
-  (runs, count) = (F64(within.tallies[0].runs), F64(within.count))
+fn rare_event_variance(between: Between, within: Within, lasting_fraction: F64) -> F64 {
+  (runs, count) = (F64(between.runs), F64(between.count))
   excess = max(within.variances.least - runs * within.variances.by_length / count, 0.0)
-  (lasting_error / first_error).powi(2) * scale.convert_squares(excess, within.scale) / count
+  lasting_fraction * between.scale.convert_squares(excess, within.scale) / count
 }
 
 // Returns the error that's sure to be in a run of 1, 2, 4, ... samples, up to the size of the
