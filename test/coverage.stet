@@ -1,92 +1,35 @@
 // Checks that the error bars are honest, on many streams whose true mean and error are known. An
 // honest bar has the true mean within 1.96 standard errors in 95% of runs.
 import errorbars { Run }
-import random { Rng }
+import random
+import ./support/streams { NoisyBell, Source, Stream, load, pause, pause_chance }
 
 const trials = 1000
 
 // A run that's still going at this length counts as it stands, so that a bug can't hang the script.
 const budget = 1 << 20
 
-type Source =
-  | bell(Bell)
-  // The waits in an M/M/1 queue at 80% load, whose jobs take 1 on average.
-  | queue
-  // Timings of 100 ± 2, with a pause of 5,000 in one of a thousand, at random.
-  | pauses
-
-// A signal with variance 1, which keeps the fraction `memory` of its previous value, plus
-// independent noise of this standard deviation.
-type Bell { memory: F64, noise: F64 = 0.0 }
-
 // By this length, the bar is honest for every stream here.
 const long_enough = 65_536
 
-const load = 0.8
-const pause = 5000.0
-const pause_chance = 0.001
-
-fn Source.name(self) -> Text {
-  match self {
-    :bell(Bell { memory, noise }) => "memory {memory}, noise {noise}"
-    :queue => "queue"
-    :pauses => "pauses"
-  }
-}
-
-fn Source.true_mean(self) -> F64 {
-  match self {
-    :bell(_) => 0.0
-    :queue => load / (1.0 - load)
-    :pauses => 100.0 + pause * pause_chance
-  }
-}
-
-fn Source.true_error(self, count: Size) -> F64 {
-  long_run_variance = match self {
-    :bell(Bell { memory, noise }) => (1.0 + memory) / (1.0 - memory) + noise * noise
+fn true_error(source: Source, count: Size) -> F64 {
+  long_run_variance = match source {
+    :noisy_bell(NoisyBell { memory, noise }) => (1.0 + memory) / (1.0 - memory) + noise * noise
     // This is Daley's formula, which comes to 1,976.
-    :queue => load * (2.0 + 5.0 * load - 4.0 * load.powi(2) + load.powi(3)) / (1.0 - load).powi(4)
-    :pauses => 4.0 + pause * pause * pause_chance * (1.0 - pause_chance)
+    :queue_waits =>
+      load * (2.0 + 5.0 * load - 4.0 * load.powi(2) + load.powi(3)) / (1.0 - load).powi(4)
+    :rare_pauses => 4.0 + pause * pause * pause_chance * (1.0 - pause_chance)
+    else => panic("the true error of {source} hasn't been worked out")
   }
 
   (long_run_variance / F64(count)).sqrt()
 }
 
-fn exponential(edit rng: Rng, rate: F64) -> F64 { -(1.0 - rng.float()).ln() / rate }
-
-// A stream starts in its steady state, so that no miss is due to warming up.
-fn Source.first_state(self, edit rng: Rng) -> F64 {
-  match self {
-    :bell(_) => rng.normal()
-    :queue => if rng.chance(load) { exponential(edit rng, 1.0 - load) } else { 0.0 }
-    :pauses => 0.0
-  }
-}
-
-fn Source.next(self, edit state: F64, edit rng: Rng) -> F64 {
-  match self {
-    :bell(Bell { memory, noise }) => {
-      state = memory * state + (1.0 - memory * memory).sqrt() * rng.normal()
-      state + noise * rng.normal()
-    }
-    :queue => {
-      state = max(state + exponential(edit rng, 1.0) - exponential(edit rng, load), 0.0)
-      state
-    }
-    :pauses => 100.0 + 2.0 * rng.normal() + if rng.chance(pause_chance) { pause } else { 0.0 }
-  }
-}
-
 // Samples until `is_done`, which is asked after every 32 samples.
-fn Source.sample(self, trial: Int, is_done: fn(Run) -> Bool) -> Run {
+fn sample(source: Source, trial: Int, is_done: fn(Run) -> Bool) -> Run {
   var rng = random.stream(1, trial), run = Run()
-  var state = @first_state(edit rng)
-  while run.count() < budget and not is_done(run) {
-    for _ in 0..32 {
-      run.add(@next(edit state, edit rng)) catch e { panic("{e}") }
-    }
-  }
+  var stream = Stream(source, edit rng)
+  while run.count() < budget and not is_done(run) { stream.add_to(edit run, 32, edit rng) }
 
   run
 }
@@ -98,10 +41,10 @@ type Score { answered: F64, coverage: F64, width: F64 }
 fn score(name: Str, source: Source, is_done: fn(Run) -> Bool) -> Score {
   var answered = 0.0, covered = 0.0, covered_usually = 0.0, widths = 0.0
   for trial in 0..trials {
-    run = source.sample(trial, is_done)
+    run = sample(source, trial, is_done)
     estimate = run.estimate() catch _ { continue }
     answered += 1.0
-    widths += estimate.standard_error / source.true_error(run.count())
+    widths += estimate.standard_error / true_error(source, run.count())
     miss = (estimate.mean - source.true_mean()).abs()
     if miss <= 1.96 * estimate.standard_error { covered += 1.0 }
     if miss <= 1.96 * run.levels()[0].standard_error { covered_usually += 1.0 }
@@ -110,7 +53,7 @@ fn score(name: Str, source: Source, is_done: fn(Run) -> Bool) -> Score {
   coverage = covered / answered
   width = widths / answered
   Console.print(
-    "{name}, {source.name()}: {answered} answered, "
+    "{name}, {source}: {answered} answered, "
       + "{coverage.to_fixed(3)} covered ({(covered_usually / answered).to_fixed(3)} by the usual bar), "
       + "{width.to_fixed(2)} of the true width"
   )
@@ -140,14 +83,12 @@ fn is_as_documented(source: Source, percents: [F64; 3]) -> Bool {
 }
 
 // Adds just what the forecast asks for, until the run meets a 1% target.
-fn Source.follow_forecast(self, trial: Int) -> Run {
+fn follow_forecast(source: Source, trial: Int) -> Run {
   var rng = random.stream(1, trial), run = Run(minimum: long_enough)
-  var state = @first_state(edit rng)
+  var stream = Stream(source, edit rng)
   while run.forecast(:relative(0.01)) is :needs(more) | :unsettled(more)
       and more <= budget - run.count() {
-    for _ in 0..more {
-      run.add(@next(edit state, edit rng)) catch e { panic("{e}") }
-    }
+    stream.add_to(edit run, more, edit rng)
   }
 
   run
@@ -157,10 +98,10 @@ fn Source.follow_forecast(self, trial: Int) -> Run {
 fn minimum_outlasts_pauses() -> Bool {
   var stopped_well = 0, covered = 0
   for trial in 0..trials {
-    run = Source.pauses.follow_forecast(trial)
+    run = follow_forecast(:rare_pauses, trial)
     :met(estimate) = run.forecast(:relative(0.01)) else continue
     if run.count() >= long_enough { stopped_well += 1 }
-    if estimate.mean.is_near(Source.pauses.true_mean(), 1.96 * estimate.standard_error) {
+    if estimate.mean.is_near(Source.rare_pauses.true_mean(), 1.96 * estimate.standard_error) {
       covered += 1
     }
   }
@@ -172,7 +113,7 @@ fn minimum_outlasts_pauses() -> Bool {
 fn main() -> u8 {
   var results = List<Bool>()
   for memory in [0.0, 0.3, 0.6, 0.9] {
-    source = Source.bell(Bell { memory })
+    source = Source.noisy_bell(NoisyBell { memory, noise: 0.0 })
     results.push(is_honest("fixed length", source, 0.93, run => run.count() >= 32_768))
 
     // Stopping at the first chance favors runs whose error happens to look small.
@@ -180,14 +121,16 @@ fn main() -> u8 {
   }
 
   // A slow signal under louder noise is a hard case, since the lowest levels look flat.
-  masked = Source.bell(Bell { memory: 0.95, noise: 2.0 })
+  masked = Source.noisy_bell(NoisyBell { memory: 0.95, noise: 2.0 })
   results.push(is_honest("fixed length", masked, 0.93, run => run.count() >= 65_536))
   results.push(is_honest("earliest stop", masked, 0.85, run => run.meets(:absolute(1e9))))
 
   // A short run of these looks calmer than the stream is, and gets a bar that's too narrow.
-  results.push(is_as_documented(:queue, [88.0, 88.0, 93.0]))
-  results.push(is_as_documented(:bell(Bell { memory: 0.99, noise: 5.0 }), [59.0, 89.0, 93.0]))
-  results.push(is_as_documented(:pauses, [39.0, 91.0, 95.0]))
+  results.push(is_as_documented(:queue_waits, [88.0, 88.0, 93.0]))
+  results.push(is_as_documented(:noisy_bell(NoisyBell { memory: 0.99, noise: 5.0 }), [
+    59.0, 89.0, 93.0,
+  ]))
+  results.push(is_as_documented(:rare_pauses, [39.0, 91.0, 95.0]))
   results.push(minimum_outlasts_pauses())
   if results.has(false) { 1 } else { 0 }
 }

@@ -1,7 +1,8 @@
 // Checks that a pool's bar is honest, and that runs of one steady stream seldom disagree, on
 // streams whose true mean is 0.
-import errorbars { Pool, Run }
+import errorbars { Pool }
 import random { Rng }
+import ./support/streams { Source }
 
 // Runs of a bell-shaped stream of size 1, which keeps the fraction `memory` of its previous value.
 // Each is shifted by its own bell-shaped offset.
@@ -19,13 +20,7 @@ fn Setup.pool(self, edit rng: Rng) -> Pool {
   for i in 0..@runs {
     offset = @offset * rng.normal()
     length = if i == 0 and @long_run > 0 { @long_run } else { @length }
-    var run = Run(), state = rng.normal()
-    for _ in 0..length {
-      state = @memory * state + (1.0 - @memory * @memory).sqrt() * rng.normal()
-      run.add(offset + state) catch e { panic("{e}") }
-    }
-
-    pool.add(run)
+    pool.add(Source.bell(@memory).run(length, edit rng, offset))
   }
 
   pool

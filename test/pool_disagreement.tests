@@ -4,7 +4,7 @@ import random
 import ./support/helpers { extremes, pool_of }
 import ./support/model
 import ./support/pools { Length, low_empty_high_low, lows_and_highs, ramps, shifted_runs }
-import ./support/streams { alternating, correlated }
+import ./support/streams { alternating, correlated, samples_of }
 
 test "a small pool that disagrees names its lowest and highest runs" {
   pool = pool_of(low_empty_high_low())
@@ -30,20 +30,11 @@ test "one stuck run among good ones is named" {
     and highest == RunMean { position: 9, mean: stuck }
 }
 
-// Returns timings of 100 ± 2, with a pause of 5,000 in one sample of a thousand, at random.
-fn timings(seed: Int, count: Size) -> List<F64> {
-  var rng = random.new(seed)
-  List.filled_by(
-    count,
-    _ => 100.0 + 2.0 * rng.normal() + if rng.chance(0.001) { 5000.0 } else { 0.0 },
-  )
-}
-
 test "a rare pause that lands in a short run is no disagreement, and no offset" {
   (count, length) = each((20, 10), (4, 100))
   var runs = List.filled_by(count, seed => correlated(seed, length, 0.0).map(x => 100.0 + 2.0 * x))
   runs[0][3] += 5000.0
-  estimate = pool_of(runs + [timings(1, 65_536)]).estimate()
+  estimate = pool_of(runs + [samples_of(:rare_pauses, 1, 65_536)]).estimate()
   expect estimate.mean.is_near(105.0, 1.5) and estimate.standard_error.is_near(0.6, 0.1)
 }
 

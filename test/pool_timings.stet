@@ -1,26 +1,12 @@
 // Checks pools of unequal runs of a benchmark that pauses now and then.
-import errorbars { Pool, Run }
+import errorbars { Pool }
 import random { Rng }
-
-// Timings of about 100.
-type Timings = regular_pauses | random_pauses
-
-fn Timings.sample(self, position: Size, edit rng: Rng) -> F64 {
-  match self {
-    :regular_pauses => 100.0 + rng.normal() + if position % 100 == 0 { 250.0 } else { 0.0 }
-    :random_pauses => 100.0 + 2.0 * rng.normal() + if rng.chance(0.001) { 5000.0 } else { 0.0 }
-  }
-}
-
-table Timings.true_mean(self) -> F64 {
-  :regular_pauses => 102.5
-  :random_pauses  => 105.0
-}
+import ./support/streams { Source }
 
 data Runs { count: Size, length: Size }
 
 // Each run is shifted by its own bell-shaped offset.
-data Setup { timings: Timings, long: Runs, short: Runs, offset: F64 = 0.0, trials: Size = 1000 }
+data Setup { source: Source, long: Runs, short: Runs, offset: F64 = 0.0, trials: Size = 1000 }
 
 fn runs(count: Size, length: Size) -> Runs { Runs { count, length } }
 
@@ -29,12 +15,7 @@ fn Setup.pool(self, edit rng: Rng) -> Pool {
   for Runs { count, length } in [@long, @short] {
     for _ in 0..count {
       offset = @offset * rng.normal()
-      var run = Run()
-      for position in 0..length {
-        run.add(offset + @timings.sample(position, edit rng)) catch e { panic("{e}") }
-      }
-
-      pool.add(run)
+      pool.add(@source.run(length, edit rng, offset))
     }
   }
 
@@ -62,7 +43,7 @@ fn score(setup: Setup) -> Score {
     if pool.forecast(:absolute(1e-6)) is :needs_runs(_) { disagreed += 1 }
     estimate = pool.estimate() catch _ { continue }
     bars.push(estimate.standard_error)
-    miss = (estimate.mean - setup.timings.true_mean()).abs()
+    miss = (estimate.mean - setup.source.true_mean()).abs()
     if miss <= 1.96 * estimate.standard_error { covered += 1 }
   }
 
@@ -82,7 +63,7 @@ fn score(setup: Setup) -> Score {
 // A regular pause shifts every run's mean alike, so the offsets still set the bar.
 fn covers_offsets_under_regular_pauses() -> Bool {
   setup = Setup {
-    timings: :regular_pauses,
+    source: :regular_pauses,
     long: runs(1, 50_000),
     short: runs(39, 1000),
     offset: 0.5,
@@ -98,15 +79,15 @@ fn covers_offsets_under_regular_pauses() -> Bool {
 }
 
 // A pause at random can throw a short run's mean far off, though the stream is steady.
-fn is_steady_under_random_pauses(short: Runs) -> Bool {
-  setup = Setup { timings: :random_pauses, long: runs(1, 65_536), short, trials: 2000 }
+fn is_steady_under_rare_pauses(short: Runs) -> Bool {
+  setup = Setup { source: :rare_pauses, long: runs(1, 65_536), short, trials: 2000 }
   Score { disagreed, covered, under_two, .. } = score(setup)
   disagreed <= 1.5 and covered >= 90.0 and under_two >= 75.0
 }
 
-fn finds_offsets_under_random_pauses() -> Bool {
+fn finds_offsets_under_rare_pauses() -> Bool {
   setup = Setup {
-    timings: :random_pauses,
+    source: :rare_pauses,
     long: runs(1, 65_536),
     short: runs(7, 10_000),
     offset: 20.0,
@@ -118,10 +99,10 @@ fn finds_offsets_under_random_pauses() -> Bool {
 fn main() -> u8 {
   results = [
     covers_offsets_under_regular_pauses(),
-    is_steady_under_random_pauses(runs(20, 100)),
-    is_steady_under_random_pauses(runs(20, 10)),
-    is_steady_under_random_pauses(runs(4, 100)),
-    finds_offsets_under_random_pauses(),
+    is_steady_under_rare_pauses(runs(20, 100)),
+    is_steady_under_rare_pauses(runs(20, 10)),
+    is_steady_under_rare_pauses(runs(4, 100)),
+    finds_offsets_under_rare_pauses(),
   ]
 
   if results.has(false) { 1 } else { 0 }

@@ -1,17 +1,16 @@
-// Streams for the tests, whose true errors are known.
+// Lists of samples, for the tests.
 import random
+
+pub fn samples_of(source: Source, seed: Int, count: Size) -> List<F64> {
+  var rng = random.new(seed)
+  var stream = Stream(source, edit rng)
+  List.filled_by(count, _ => stream.next(edit rng))
+}
 
 // Returns samples with mean 0 and variance 1, each of which keeps the fraction `memory` of the one
 // before. It takes (1 + memory) / (1 - memory) of them to be worth one independent sample.
 pub fn correlated(seed: Int, count: Size, memory: F64) -> List<F64> {
-  var rng = random.new(seed), samples = List<F64>()
-  var sample = rng.normal()
-  for _ in 0..count {
-    sample = memory * sample + (1.0 - memory * memory).sqrt() * rng.normal()
-    samples.push(sample)
-  }
-
-  samples
+  samples_of(:bell(memory), seed, count)
 }
 
 // Returns samples that are 1 below the center and 1 above it in turn, starting low.
