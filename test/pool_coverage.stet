@@ -1,61 +1,8 @@
 // Checks that a pool's bar is honest, and that runs of one steady stream seldom disagree, on
-// streams whose true mean is 0.
-import errorbars { Pool }
-import random { Rng }
-import ./support/streams { Source }
+// bell-shaped streams.
+import ./support/trials { LongRuns, Score, Setup, score }
 
-// Runs of a bell-shaped stream of size 1, which keeps the fraction `memory` of its previous value.
-// Each is shifted by its own bell-shaped offset.
-data Setup {
-  runs: Size,
-  length: Size = 1000,
-  long_run: Size = 0,  // If this isn't 0, it's the length of one of the runs.
-  memory: F64 = 0.5,
-  offset: F64 = 0.0,
-  trials: Size = 1000,
-}
-
-fn Setup.pool(self, edit rng: Rng) -> Pool {
-  var pool = Pool()
-  for i in 0..@runs {
-    offset = @offset * rng.normal()
-    length = if i == 0 and @long_run > 0 { @long_run } else { @length }
-    pool.add(Source.bell(@memory).run(length, edit rng, offset))
-  }
-
-  pool
-}
-
-// These are percentages of the trials, except that `covered` is one of those that were answered.
-// `width` is the typical bar over the real scatter of the mean, each as a root mean square.
-data Score { answered: F64, disagreed: F64, covered: F64, width: F64, average_bar: F64 }
-
-// Prints how the pools did, and returns that.
-fn score(setup: Setup) -> Score {
-  var answered = 0.0, disagreed = 0.0, covered = 0.0, bars = 0.0, squared_bars = 0.0, misses = 0.0
-  for trial in 0..setup.trials {
-    var rng = random.stream(1, trial)
-    pool = setup.pool(edit rng)
-    if pool.forecast(:absolute(1e-6)) is :needs_runs(_) { disagreed += 1.0 }
-    estimate = pool.estimate() catch _ { continue }
-    answered += 1.0
-    if estimate.mean.abs() <= 1.96 * estimate.standard_error { covered += 1.0 }
-    bars += estimate.standard_error
-    squared_bars += estimate.standard_error.powi(2)
-    misses += estimate.mean.powi(2)
-  }
-
-  measured = Score {
-    answered: 100.0 * answered / F64(setup.trials),
-    disagreed: 100.0 * disagreed / F64(setup.trials),
-    covered: (100.0 * covered / answered).round_to(1),
-    width: (squared_bars / misses).sqrt().round_to(2),
-    average_bar: (bars / answered).round_to(4),
-  }
-
-  Console.print("{setup}: {measured}")
-  measured
-}
+const one_long = LongRuns { length: 50_000 }
 
 // Of pools of one steady stream, at most one in a hundred may disagree.
 fn is_steady(setup: Setup) -> Bool {
@@ -91,14 +38,14 @@ fn main() -> u8 {
 
   // The plateau's error is least certain in the smallest pools.
   for runs in [2, 8, 31] {
-    results.push(is_steady(Setup { runs, length: 512 / runs + 1, memory: 0.0 }))
+    results.push(is_steady(Setup { runs, length: 512 / runs + 1, source: :bell(0.0) }))
   }
 
   // With many runs, chance explains so little that a slightly narrow plateau would show.
   results.push(is_steady(Setup { runs: 1000, length: 400 }))
 
   for runs in [200, 640] {
-    results.push(keeps_its_estimate(Setup { runs, memory: 0.9, offset: 0.5, trials: 400 }))
+    results.push(keeps_its_estimate(Setup { runs, source: :bell(0.9), offset: 0.5, trials: 400 }))
   }
 
   for runs in [1000, 5000] {
@@ -107,17 +54,17 @@ fn main() -> u8 {
 
   results.push(score(Setup { runs: 8, offset: 0.5 }).disagreed >= 90.0)
   results.push(covers_offsets(Setup { runs: 40, offset: 0.5 }))
-  results.push(covers_offsets(Setup { runs: 40, long_run: 50_000, offset: 0.5 }))
+  results.push(covers_offsets(Setup { runs: 40, long: one_long, offset: 0.5 }))
 
   // This offset is too mild to be seen as disagreement in most pools, but it's most of the error.
-  results.push(covers_offsets(Setup { runs: 40, long_run: 50_000, offset: 0.03 }))
+  results.push(covers_offsets(Setup { runs: 40, long: one_long, offset: 0.03 }))
 
   // Without offsets, the levels explain the short runs' scatter, so it hardly widens the bar.
-  results.push(score(Setup { runs: 40, long_run: 50_000 }).average_bar < 0.012)
+  results.push(score(Setup { runs: 40, long: one_long }).average_bar < 0.012)
 
   // These short runs scatter less than the plateau's error implies, even with their offsets.
   for length in [10, 15] {
-    setup = Setup { runs: 100, length, long_run: 50_000, memory: 0.9, offset: 0.5 }
+    setup = Setup { runs: 100, length, long: one_long, source: :bell(0.9), offset: 0.5 }
     results.push(covers_offsets(setup))
   }
 
@@ -127,10 +74,10 @@ fn main() -> u8 {
     is_as_documented(Setup { runs: 100 }, 100.0, 0.1, 95.0),
     is_as_documented(Setup { runs: 8, offset: 0.5 }, 0.0, 99.0, none),
     is_as_documented(Setup { runs: 40, offset: 0.5 }, 100.0, 100.0, 94.0),
-    is_as_documented(Setup { runs: 40, long_run: 50_000, offset: 0.5 }, 99.0, 99.0, 100.0),
+    is_as_documented(Setup { runs: 40, long: one_long, offset: 0.5 }, 99.0, 99.0, 100.0),
     is_as_documented(Setup { runs: 4, offset: 0.1 }, 62.0, 36.0, 82.0),
     is_as_documented(
-      Setup { runs: 40, length: 100, long_run: 50_000, offset: 0.03 },
+      Setup { runs: 40, length: 100, long: one_long, offset: 0.03 },
       99.0,
       0.4,
       75.0,
@@ -138,6 +85,6 @@ fn main() -> u8 {
   ]
 
   // README.md warns that a very short run can widen a long one's bar this much.
-  results.push(score(Setup { runs: 2, length: 10, long_run: 50_000 }).width.is_near(32.0, 3.0))
+  results.push(score(Setup { runs: 2, length: 10, long: one_long }).width.is_near(32.0, 3.0))
   if results.has(false) { 1 } else { 0 }
 }
