@@ -1,8 +1,9 @@
 // Gives an honest standard error for the mean of a correlated stream, by averaging it in doubling
-// blocks, and says when a run is long enough. This file has the types that a run and a pool share.
+// blocks, and says when a run is long enough.
 
 pub module
 
+// This file has the types that a run and a pool share, and these have the rest.
 part run, pool, forecast, claims
 
 // A panic would cost the caller a long run.
