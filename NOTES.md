@@ -5,7 +5,7 @@
 2. Memory grows only with the logarithm of a run's length. For a pool that's its longest run, however many runs it takes.
 3. A level with too few blocks is never used.
 4. I get an estimate only once my run or pool has its minimum and its error has leveled off, and never from under 32 runs that disagree. I'm told that my target is met only if there's an estimate, and its error is within the target.
-5. The error bar is honest: it's about as wide as the real scatter of the mean, and never narrower than the usual one. It can be too narrow for a run that's too short to have shown its stream's rare events or slowest drift, for very heavy tails, for drift at every time scale and for a pool with frozen runs, since a run counts even if it never varies. It can be far too wide for a stream that repeats a cycle, and it doesn't cover the rounding of the mean.
+5. The error bar is honest: it's about as wide as the real scatter of the mean, and never narrower than the usual one. It can be too narrow for a run that's too short to have shown its stream's rare events or slowest drift, for very heavy tails, for drift at every time scale and for a pool with frozen runs, since a run counts even if it never varies. It can be far too wide for a stream that repeats a cycle, and it doesn't cover the rounding of the mean. README.md gives the other limits.
 6. A NaN or an infinity is refused, and leaves my run as it was.
 7. If my target isn't met, I'm never told that I need no more samples, or no more runs.
 8. A pool of one run gives that run's answers.
@@ -24,5 +24,4 @@
 - Samples are measured from the first one, to about 16 digits. If that one is vastly larger than the rest, their differences are lost, though they're then far inside the bar.
 - A pool whose runs vary, but are too short to give three levels, is `:still_growing`.
 - A pool that's still growing is asked for samples, however far apart its runs are, since there's no plateau to judge them by.
-- A pool's lowest and highest runs go by their means as floats, so runs that differ by less than a float's last digit tie.
 - A pool's bar that's too wide for a float reads as infinity. That takes means near both ends of the floats, and unequal lengths.
