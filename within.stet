@@ -90,6 +90,7 @@ pub fn Within.add(edit self, ladder: Ladder, scale: Scale) {
   @tallies.grow_to(ladder.tallies.size, PooledTally {})
   spec before = @tallies
   for k, tally in ladder.tallies {
+    // The levels below k have taken the run, and the rest are as they were.
     invariant every j, pooled in @tallies {
       pooled.blocks == before[j].blocks + (if j < k { ladder.tallies[j].blocks } else { 0 })
         and pooled.runs == before[j].runs + (if j < k { 1 } else { 0 })
