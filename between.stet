@@ -84,6 +84,7 @@ pub fn Between.add(edit self, ladder: Ladder, scale: Scale) {
 }
 
 fn Between.halve(edit self, times: Size) {
+  if times == 0 { return }
   @total.halve(times)
   @squares = @squares.ldexp(-2 * times)
   @unweighted.halve(times)
